@@ -1,0 +1,18 @@
+# Notes
+
+## Open questions
+- The spec sets no longest walk, but a room holds only so much. Should a walk end when every word
+  has been dodged? For now it goes round the room again, and the finale uses a word as many times as
+  it was dodged.
+- What if a name is one of the words, as with a relative called "the vicar"? For now the name is
+  kept, and that word is left out of the walk, so that nothing is given away.
+
+## Rules that must always hold
+1. I never see a dodged word before the spark, not even inside a longer word or a name.
+2. The finale uses every word that I collected, in the order that I collected them, and each one
+   hits the next.
+3. Every step gives me one couplet and exactly one more crackle.
+4. I can guess each word: it rhymes with the line before, and no other word in the room does.
+5. Every couplet scans right up to the swerve, and the finale scans and rhymes in any order.
+6. A longer walk earns me a bigger disaster, and its lines never get looser on the way.
+7. The spark comes when I choose. No walk is too short or too long for it.
