@@ -1,0 +1,6 @@
+#!/bin/sh
+# Plays the built program, $PROGRAM. It runs in an empty folder.
+set -eu
+
+printf '\n\n\n' | "$PROGRAM" > out
+test "$(grep -cF '... ' out)" = 3
