@@ -2,6 +2,7 @@
 import cli
 import io
 import ./couplets
+import ./finale
 import ./walk { Walk }
 
 // Shuffle across a carpet in wool socks, dodging rhymes until they all discharge at once.
@@ -11,12 +12,50 @@ data Options {
 
 Options is cli.Cli { seed as "--seed N" }
 
+const controls = `Press Enter to take a step, or type "reach" to put out a finger.`
+
+type Command = step | reach | quit
+
+// Returns none if the line isn't understood.
+fn parse_command(line: Str) -> Command? {
+  first_word = line.words().first() else return :step
+  match first_word.trim_chars(ascii_set(`".!`)).lower_ascii() {
+    "step" | "s" => :step
+    "reach" | "r" | "finger" | "touch" | "zap" => :reach
+    "quit" | "q" => :quit
+    else => none
+  }
+}
+
+// The charge has to go somewhere, so the end of the input counts as reaching out.
+fn read_command(edit input: io.Reader) -> Command {
+  while input.read_line() is some(line) {
+    if parse_command(line.utf8_lossy()) is some(command) { return command }
+
+    // The line may be a guess at a withheld word, so it's never repeated back.
+    Console.print(controls)
+  }
+
+  :reach
+}
+
+fn print_verse(lines: [Text]) {
+  for line in lines { Console.print("  {line}") }
+}
+
 fn play(seed: Int) {
   var input = io.stdin(), walk = Walk(seed)
-  Console.print("Press Enter to take a step.")
-  while input.read_line() is not none {
-    for line in couplets.dodging(walk.step()).lines() { Console.print("  {line}") }
+  Console.print(controls)
+  loop {
+    match read_command(edit input) {
+      :step => print_verse(couplets.dodging(walk.step()).lines())
+      :reach => break
+      :quit => return
+    }
   }
+
+  print_verse(finale.verse(walk.charge) + [finale.landing])
+  Console.print(finale.apology)
 }
 
 fn main() -> u8 {

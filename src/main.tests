@@ -20,3 +20,29 @@ test "a seed repeats a walk, and has to be a number" with scenarios {
     expect run_command("--seed wool").exit_code == 2
   })
 }
+
+test parse_command {
+  ""                   => :step
+  "  "                 => :step
+  "Step"               => :step
+  "r"                  => :reach
+  ` "REACH!" `         => :reach
+  "reach out a finger" => :reach
+  "q"                  => :quit
+  "rhubarb"            => none
+}
+
+test "reaching out ends the walk, and so does the end of the input" with scenarios {
+  with_tool(() => {
+    reached = run_command("--seed 1", input: "\n\nreach\n\n\n")
+    expect reached.stdout.count("... ") == 2
+    expect reached.stdout.contains("Sorry")
+    expect run_command("--seed 1", input: "\n\n") == reached
+  })
+}
+
+test "a guess isn't repeated back, and isn't a step" with scenarios {
+  with_tool(() => {
+    expect run_command("", input: "cat\nquit\n").stdout == "{controls}\n{controls}\n"
+  })
+}

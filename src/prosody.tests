@@ -76,6 +76,9 @@ pub fn stumble(line: Str, meters: [Text]) -> Text? {
 // A line may end on its last beat, or one syllable after it.
 pub fn iambic(beats: Int) -> List<Text> { ["u/".repeat(beats), "u/".repeat(beats) + "u"] }
 
+// The finale's gallop, which has four beats.
+pub fn anapestic() -> List<Text> { ["uu/".repeat(4), "uu/".repeat(4) + "u"] }
+
 pub fn last_word(line: Str) -> Text { words_of(line).last() else panic("a line has no words") }
 
 // A word doesn't count as a rhyme for itself.

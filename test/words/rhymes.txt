@@ -1,33 +1,35 @@
 # The words on each line rhyme with each other.
-cat mat
-lamp cramp
-vicar quicker
-clock sock
-chair dare
-dog log
-cake shake
-parrot carrot
+cat mat spat
+lamp cramp amp
+vicar quicker flicker
+clock sock shock
+chair dare air
+dog log frog
+cake shake lake
+parrot carrot garret
 kettle metal
 door floor
-bell tell
+bell tell well
 broom room
 mouse house
-fish swish
-custard mustard
-table able
-phone tone
-drum thumb
-spoon afternoon
+fish swish wish
+custard mustard mustered
+table able cable
+phone tone own
+drum thumb numb
+spoon afternoon moon
 fiddle middle
-baby maybe
+baby maybe be
 plumber summer
 cheese knees
-book look
-goose loose
-flute mute
-bust dust
-fern turn
-candle handle
-nun run
+book look cook
+goose loose excuse
+flute mute toot
+bust dust disgust
+fern turn burn
+candle handle scandal
+nun run fun
 soup loop
-wig big
+wig big jig
+spark lark
+tray way

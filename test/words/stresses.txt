@@ -1,9 +1,16 @@
 # How the verse's words are stressed. A syllable in CAPITALS has to fall on a beat, one in lower
 # case must not, and a Capitalized one may do either. So may a word of one syllable that isn't here.
-a AB-le a-CROSS Af-ter-NOON an AN-y AN-y-One a-ROUND BA-by be-NEATH be-YOND BIRTH-day BRIS-tles
-BUB-bles CAN-dle CAR-rot CHAP-ter CRUM-ble CUS-tard DIN-ing DIN-ner EAR-ly EV-ery FA-ther FID-dle
-GAN-der GUR-gle HAN-dle he his HO-mer IC-ing its KET-tle KNOCK-ing LIT-tle MAR-ble MAY-be MET-al
-MID-dle MUS-tard NAR-row NEAR-ly NEW-born ON-ly OX-tail PAR-rot PEN-du-Lum PLAIN-tive PLUMB-er PO-et
-POL-ly POT-ted POW-dered PRET-ty QUICK-er ROCK-ing SER-mon SHIM-mied SHUF-fled SID-led SIL-ver
-SLEEP-ing SMALL-est SOME-thing STAN-dard STEAM-ing STIL-ton SUM-mer TA-ble the TIP-toed tu-REEN
-un-CURLED up-ON VER-y VIC-ar WAG-ging WHIS-tle WIM-ple
+a AB-le a-CROSS AF-ter Af-ter-NOON AL-ways an an-NOUNCED AN-y AN-y-One ap-PALLED a-ROUND at-TACK
+BA-by be-HIND Be-ing be-NEATH be-YOND BIRTH-day BLESS-ing BRIS-tles BUB-bles CA-ble CAN-dle CAR-rot
+CART-wheel CHAP-ter CHER-ry COM-et COUN-ty CROU-tons CRUM-ble CUS-tard CYL-in-Ders DE-cent
+de-LIGHT-ed DIN-ing DIN-ner dis-GUST DOU-ble DREAM-ing EAR-ly en-DAN-gered e-NOUGH e-RUPT-ed EV-ery
+ex-CUSE FA-ther FER-al FID-dle FIN-ger FLAT-tened FLICK-er FLY-ing GAN-der GAR-ret GEY-ser GUR-gle
+HAB-it HAN-dle Hav-ing he HIN-ges his HO-mer HORN-pipe IC-ing in-FLAT-ed IN-no-cent IN-to
+ir-re-VERS-i-ble its JAV-e-lin KET-tle KNOCK-ing LEG-less LIN-er LIT-tle MAR-ble MAY-be MET-al
+MID-dle MIN-is-Ter MUS-tard MUS-tered NAR-row NEAR-ly NEIGH-bour-Hood NEW-born NEWS-pa-per Noth-ing
+On-ly O-ver OX-tail PAR-rot PEN-du-Lum PLAIN-tive PLUMB-er PO-et POL-ly POT-ted POW-dered PRET-ty
+pro-CEED-ed QUICK-er RAB-bits re-LEASED re-MEM-bered re-PEAT-ed RING-lets ROCK-ing RUN-ny SCAN-dal
+SER-mon SEV-en SEV-en-Ty SHIM-mied SHUF-fled SIDE-ways SID-led SI-lence SIL-ver SLEEP-ing SMALL-est
+SOME-thing stam-PED-ed STAN-dard START-ed STEAM-ing STIL-ton STRAW-ber-ry SUM-mer SWEEP-ing TA-ble
+TER-ri-ble the THIR-ty TIP-toed Top-pled TRAM-pled tu-REEN un-CURLED un-HO-ly up-ON VER-y VIC-ar
+VOL-ume WAG-ging WAIT-ed WAL-loped WANT-ing WHIS-tle WIM-ple with-Out
