@@ -35,5 +35,5 @@ pub fn verse(charge: [Thing]) -> List<Text> {
   lines
 }
 
-pub const landing = "over the relative."
-pub const apology = `"Sorry," he said. "It's the socks."`
+pub const landing = "over RELATIVE."
+pub const apology = `"Sorry," said WEARER. "It's the socks."`

@@ -1,6 +1,7 @@
 // The Rhyme Builds Up: a comic verse generator that reads and prints whole lines.
 import cli
 import io
+import ./cast { Cast }
 import ./couplets
 import ./finale
 import ./walk { Walk }
@@ -39,23 +40,44 @@ fn read_command(edit input: io.Reader) -> Command {
   :reach
 }
 
-fn print_verse(lines: [Text]) {
-  for line in lines { Console.print("  {line}") }
+// Returns none if the input has ended.
+fn ask(edit input: io.Reader, question: Str) -> Text? {
+  Console.print(question)
+  answer = try input.read_line()
+  answer.utf8_lossy()
+}
+
+// Returns none if the input ends before both people have been named.
+fn introduce(edit input: io.Reader, seed: Int) -> Walk? {
+  loop {
+    wearer = try ask(edit input, `Who is wearing the socks? (Just a name, or as in "Ada, she".)`)
+    relative = try ask(edit input, "And which unsuspecting relative is at the far end of the room?")
+    if Walk.start(Cast(wearer, relative), seed) is some(walk) { return walk }
+    Console.print("Those names give away nearly every rhyme in the room. Try shorter ones.")
+  }
+}
+
+fn print_verse(cast: Cast, lines: [Text]) {
+  for line in lines { Console.print("  {cast.fill(line)}") }
 }
 
 fn play(seed: Int) {
-  var input = io.stdin(), walk = Walk(seed)
+  var input = io.stdin()
+  var walk = introduce(edit input, seed) else return
   Console.print(controls)
   loop {
     match read_command(edit input) {
-      :step => print_verse(couplets.dodging(walk.step()).lines())
+      :step => {
+        dodged = walk.step()
+        print_verse(walk.cast, couplets.dodging(dodged).lines())
+      }
       :reach => break
       :quit => return
     }
   }
 
-  print_verse(finale.verse(walk.charge) + [finale.landing])
-  Console.print(finale.apology)
+  print_verse(walk.cast, finale.verse(walk.charge) + [finale.landing])
+  Console.print(walk.cast.fill(finale.apology))
 }
 
 fn main() -> u8 {

@@ -1,12 +1,18 @@
 // These tests run the real main on a simulated machine.
-import server/scenarios { run_command }
+import server/scenarios { CommandResult, run_command }
+import ./things { Thing }
 
 fn with_tool(scene: fn()) { scenarios.run(main, autostart: false, scene) }
+
+// Names the two people, and then types the moves.
+fn run_named(arguments: Str, moves: Str) -> CommandResult {
+  run_command(arguments, input: "Ada, she\nUncle Ted\n{moves}")
+}
 
 test "each Enter prints a couplet that swerves" with scenarios {
   with_tool(() => {
     steps = each(0, 1, 5, 40)
-    played = run_command("", input: "\n".repeat(steps))
+    played = run_named("", "\n".repeat(steps))
     expect played.exit_code == 0
     expect played.stdout.count("... ") == steps
   })
@@ -14,9 +20,9 @@ test "each Enter prints a couplet that swerves" with scenarios {
 
 test "a seed repeats a walk, and has to be a number" with scenarios {
   with_tool(() => {
-    first = run_command("--seed 7", input: "\n\n\n")
-    expect run_command("--seed 7", input: "\n\n\n") == first
-    expect run_command("--seed 8", input: "\n\n\n") != first
+    first = run_named("--seed 7", "\n\n\n")
+    expect run_named("--seed 7", "\n\n\n") == first
+    expect run_named("--seed 8", "\n\n\n") != first
     expect run_command("--seed wool").exit_code == 2
   })
 }
@@ -34,15 +40,38 @@ test parse_command {
 
 test "reaching out ends the walk, and so does the end of the input" with scenarios {
   with_tool(() => {
-    reached = run_command("--seed 1", input: "\n\nreach\n\n\n")
+    reached = run_named("--seed 1", "\n\nreach\n\n\n")
     expect reached.stdout.count("... ") == 2
     expect reached.stdout.contains("Sorry")
-    expect run_command("--seed 1", input: "\n\n") == reached
+    expect run_named("--seed 1", "\n\n") == reached
   })
 }
 
 test "a guess isn't repeated back, and isn't a step" with scenarios {
   with_tool(() => {
-    expect run_command("", input: "cat\nquit\n").stdout == "{controls}\n{controls}\n"
+    expect run_named("", "cat\nquit\n").stdout == run_named("", "quit\n").stdout + "{controls}\n"
+  })
+}
+
+test "the verse is about the people who were named" with scenarios {
+  with_tool(() => {
+    printed = run_named("", "\n".repeat(40)).stdout
+    expect printed.contains("said Ada") and printed.contains("Uncle Ted.")
+    expect not printed.words().any(word => word is "he" | "He" | "his" | "His" | "him")
+  })
+}
+
+test "names that spoil every rhyme are asked for again" with scenarios {
+  with_tool(() => {
+    spoiler = Thing.all.map(thing => thing.name).join(" ")
+    printed = run_command("", input: "{spoiler}\n\nAda\nGran\n\n").stdout
+    expect printed.count("Who is wearing") == 2 and printed.contains("said Ada")
+  })
+}
+
+test "with nobody named, nothing happens" with scenarios {
+  with_tool(() => {
+    played = run_command("", input: each("", "Ada\n"))
+    expect played.exit_code == 0 and not played.stdout.contains("Sorry")
   })
 }

@@ -1,5 +1,5 @@
-fn charge_after(steps: Int, seed: Int) -> List<Thing> {
-  var walk = Walk(seed)
+fn charge_after(steps: Int, seed: Int, relative: Str = "") -> List<Thing> {
+  var walk = Walk.start(Cast("", relative), seed) else panic("the names leave nothing to dodge")
   for _ in 0..steps { _ = walk.step() }
   walk.charge
 }
@@ -18,4 +18,15 @@ test "a walk goes on for lap after lap, and never dodges a thing twice running" 
 test "the seed chooses the route" {
   expect charge_after(8, 1) == charge_after(8, 1)
   expect charge_after(8, 1) != charge_after(8, 2)
+}
+
+test "a word that's in a name is left out, and the rest are not" (seed: Int) {
+  charge = charge_after(100, seed, relative: "Catherine the vicar")
+  expect Thing.all.filter(thing => not charge.has(thing)) == [:cat, :vicar]
+}
+
+test "a walk needs two words that aren't in the names" {
+  words = Thing.all.map(thing => thing.name)
+  expect Walk.start(Cast(words[2..].join(" "), ""), 1) is not none
+  expect Walk.start(Cast(words[1..].join(" "), ""), 1) is none
 }

@@ -1,0 +1,95 @@
+// The two people in the room, and how they're written into the verse.
+import printf
+import unicode
+import ./things { Thing }
+
+pub table Pronoun | object: Str | possessive: Str {
+  he              | "him"       | "his"
+  she             | "her"       | "her"
+  they            | "them"      | "their"
+}
+
+pub data Cast { wearer: Text, pronoun: Pronoun, relative: Text }
+
+const usual_wearer = "Nigel, he"
+const usual_relative = "Aunt Maud"
+
+// Takes the two answers as they were typed. The wearer's may end with a pronoun, as in "Ada, she".
+pub fn Cast.new(wearer_answer: Str, relative_answer: Str) -> Cast {
+  (wearer, pronoun) = split_pronoun(tidy(wearer_answer) else usual_wearer)
+  Cast { wearer, pronoun, relative: tidy(relative_answer) else usual_relative }
+}
+
+// Returns none if the answer is blank.
+fn tidy(answer: Str) -> Text? {
+  name = printf.replace_control_chars(unicode.words(answer).join(" "))
+  if name.is_empty() { none } else { name }
+}
+
+fn split_pronoun(answer: Str) -> (Text, Pronoun) {
+  if answer.cut_last(',') is (name, some(ending)) and not name.is_blank() {
+    // "she/her" will do for "she".
+    (subject, _) = ending.trim().cut('/')
+    if Pronoun.from_name(subject.lower_ascii()) is some(pronoun) { return (name.trim(), pronoun) }
+  }
+
+  (answer, pronoun_by_title(answer))
+}
+
+fn pronoun_by_title(name: Str) -> Pronoun {
+  (title, _) = name.cut(' ')
+  match title.trim_suffix(".").lower_ascii() {
+    "mr" | "sir" | "lord" | "uncle" | "dad" | "father" | "grandpa" | "grandad" => :he
+    "mrs" | "ms" | "miss" | "lady" | "aunt" | "auntie" | "mum" | "mom" | "mother" => :she
+    "gran" | "granny" | "grandma" => :she
+    else => :they
+  }
+}
+
+// The letters that a reader would see, without their case or width, or anything invisible.
+fn as_read(name: Str) -> Text {
+  var visible = ""
+  for letter in unicode.fold_full(unicode.nfkc(name)).chars {
+    if not unicode.is_default_ignorable(letter) { visible.push_char(letter) }
+  }
+
+  visible
+}
+
+// Whether printing one of the names would print the thing's word, as "Catherine" does.
+pub fn Cast.gives_away(self, thing: Thing) -> Bool {
+  as_read(@wearer).contains(thing.name) or as_read(@relative).contains(thing.name)
+}
+
+// Text is written with "he", "him" and "his" for the wearer, and WEARER and RELATIVE for the names.
+// A verb after "he" has to suit "they" too. What's put in isn't read again, so any name is safe.
+pub fn Cast.fill(self, template: Str) -> Text {
+  var filled = "", rest = template
+  while not rest.is_empty() {
+    (word, after_word) = unicode.split_prefix_where(rest, unicode.is_letter)
+    (gap, after_gap) = unicode.split_prefix_where(after_word, c => not unicode.is_letter(c))
+    filled.add(@word_for(word, is_first: filled.is_empty()))
+    filled.add(gap)
+    rest = after_gap
+  }
+
+  filled
+}
+
+fn Cast.word_for(self, word: Str, is_first: Bool) -> Text {
+  match word {
+    "he" => @pronoun.name
+    "He" => capitalized(@pronoun.name)
+    "him" => @pronoun.object
+    "his" => @pronoun.possessive
+    "His" => capitalized(@pronoun.possessive)
+    "WEARER" => if is_first { capitalized(@wearer) } else { @wearer }
+    "RELATIVE" => if is_first { capitalized(@relative) } else { @relative }
+    else => word
+  }
+}
+
+fn capitalized(text: Str) -> Text {
+  first = text.first_chars(1)
+  unicode.upper(first) + text[first.size..]
+}

@@ -1,0 +1,37 @@
+test split_pronoun {
+  "Ada, she"       => ("Ada", :she)
+  "Tom ,He/him"    => ("Tom", :he)
+  "Uncle Jo, they" => ("Uncle Jo", :they)
+  "Sam"            => ("Sam", :they)
+  "Mrs. Pym"       => ("Mrs. Pym", :she)
+  "uncle Ted"      => ("uncle Ted", :he)
+  "Smith, Jr."     => ("Smith, Jr.", :they)
+  ", she"          => (", she", :they)
+}
+
+test "a blank answer gets the usual person" {
+  expect Cast("", " \t") == Cast { wearer: "Nigel", pronoun: :he, relative: "Aunt Maud" }
+}
+
+test "a name can't control the terminal" {
+  expect Cast("  Ada \t B ", "\u{1b}[2JGran").fill("WEARER, RELATIVE") == "Ada B, \u{fffd}[2JGran"
+}
+
+test "only whole words are filled in" {
+  line = "He held his breath; the heel he'd raised hid him."
+  expect Cast("Tom, he", "").fill(line) == line
+  expect Cast("Ada, she", "").fill(line) == "She held her breath; the heel she'd raised hid her."
+  expect Cast("Sam", "").fill(line) == "They held their breath; the heel they'd raised hid them."
+}
+
+test "a name is left as it is, but for a capital at the start of a line" {
+  cast = Cast("RELATIVE", "his mother")
+  expect cast.fill("RELATIVE eyes WEARER's socks.") == "His mother eyes RELATIVE's socks."
+  expect cast.fill("over RELATIVE.") == "over his mother."
+}
+
+test "either name gives away a word, however it's typed" {
+  name = each("the cat", "Catherine", "CAT", "c\u{200b}at", "\u{ff43}\u{ff41}\u{ff54}")
+  cast = each(Cast(name, "Gran"), Cast("Tom", name))
+  expect Thing.all.filter(thing => cast.gives_away(thing)) == [:cat]
+}
