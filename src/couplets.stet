@@ -1,5 +1,5 @@
 // The couplets of the walk, each of which heads for a rhyme and swerves.
-part four_beats
+part four_beats, three_beats
 
 import ./things { Thing }
 
@@ -10,6 +10,15 @@ fn Couplet.new(setup: Str, run_up: Str, evasion: Str) -> Couplet {
   Couplet { setup, run_up, evasion }
 }
 
-pub fn dodging(thing: Thing) -> Couplet { four_beats(thing) }
+// How many beats a line has at the step that brings the charge to this size.
+table beats(charge: Size) -> Int {
+  0..=4 => 4
+  else  => 3
+}
+
+// `charge` counts the words withheld so far, including this one.
+pub fn dodging(thing: Thing, charge: Size) -> Couplet {
+  if beats(charge) == 4 { four_beats(thing) } else { three_beats(thing) }
+}
 
 pub fn Couplet.lines(self) -> List<Text> { [@setup, "{@run_up}... {@evasion}"] }

@@ -69,7 +69,7 @@ fn play(seed: Int) {
     match read_command(edit input) {
       :step => {
         dodged = walk.step()
-        print_verse(walk.cast, couplets.dodging(dodged).lines())
+        print_verse(walk.cast, couplets.dodging(dodged, walk.charge.size).lines())
       }
       :reach => break
       :quit => return

@@ -1,35 +1,35 @@
 # The words on each line rhyme with each other.
-cat mat spat
-lamp cramp amp
-vicar quicker flicker
+cat mat spat flat
+lamp cramp amp damp
+vicar quicker flicker thicker
 clock sock shock
-chair dare air
-dog log frog
-cake shake lake
-parrot carrot garret
-kettle metal
-door floor
-bell tell well
-broom room
+chair dare air there
+dog log frog agog
+cake shake lake bake
+parrot carrot garret claret
+kettle metal settle
+door floor more
+bell tell well fell
+broom room gloom
 mouse house
-fish swish wish
-custard mustard mustered
+fish swish wish dish
+custard mustard mustered flustered
 table able cable
-phone tone own
+phone tone own groan
 drum thumb numb
-spoon afternoon moon
-fiddle middle
+spoon afternoon moon soon
+fiddle middle riddle
 baby maybe be
 plumber summer
-cheese knees
-book look cook
-goose loose excuse
+cheese knees breeze
+book look cook shook
+goose loose excuse truce
 flute mute toot
 bust dust disgust
-fern turn burn
+fern turn burn urn
 candle handle scandal
-nun run fun
-soup loop
+nun run fun one
+soup loop swoop
 wig big jig
 spark lark
 tray way
