@@ -1,5 +1,5 @@
 // The couplets of the walk, each of which heads for a rhyme and swerves.
-part four_beats, three_beats
+part four_beats, three_beats, two_beats
 
 import ./things { Thing }
 
@@ -10,15 +10,33 @@ fn Couplet.new(setup: Str, run_up: Str, evasion: Str) -> Couplet {
   Couplet { setup, run_up, evasion }
 }
 
-// How many beats a line has at the step that brings the charge to this size.
-table beats(charge: Size) -> Int {
-  0..=4 => 4
-  else  => 3
-}
-
 // `charge` counts the words withheld so far, including this one.
 pub fn dodging(thing: Thing, charge: Size) -> Couplet {
-  if beats(charge) == 4 { four_beats(thing) } else { three_beats(thing) }
+  var couplet = match charge {
+    0..=4 => four_beats(thing)
+    5..=8 => three_beats(thing)
+    else => two_beats(thing)
+  }
+
+  couplet.evasion = panic_at(charge) + couplet.evasion
+  couplet
+}
+
+const yelps: List<Text> = ["NO!", "ARGH!", "NOT THAT!", "HELP!", "NNGH!", "WAIT!", "MERCY!"]
+
+// Once the lines can get no tighter, it takes longer and longer to think of an evasion.
+fn panic_at(charge: Size) -> Text {
+  yelp_count = match charge {
+    0..=12 => 0
+    13..=16 => 1
+    17..=20 => 2
+    21..=24 => 3
+    else => 4
+  }
+
+  var cries = ""
+  for nth in 0..yelp_count { cries.add("{yelps[(charge + 3 * nth) % yelps.size]} ") }
+  cries
 }
 
 pub fn Couplet.lines(self) -> List<Text> { [@setup, "{@run_up}... {@evasion}"] }

@@ -16,7 +16,7 @@ test "no couplet gives away its own word or any other" {
 
 test "every couplet scans, up to and including the word that it doesn't say" {
   charge = each(1..=full_charge)
-  expected_beats = if charge <= 4 { 4 } else { 3 }
+  expected_beats = if charge <= 4 { 4 } else if charge <= 8 { 3 } else { 2 }
   stumbles = Thing.all.flat_map(thing => {
     couplet = dodging(thing, charge)
     lines: List<Text> = [couplet.setup, "{couplet.run_up} {thing.name}"]
@@ -39,4 +39,11 @@ test "an evasion doesn't touch the rhyme" {
   for thing in Thing.all {
     expect words_of(dodging(thing, charge).evasion).filter(word => rhymes(word, thing.name)) == []
   }
+}
+
+test "the evasions get more desperate" {
+  expect dodging(:cat, 5).evasion == "er, the mewing department."
+  expect dodging(:cat, 12).evasion == "SMALL FURIOUS TIGER!"
+  expect dodging(:cat, 14).evasion == "NO! SMALL FURIOUS TIGER!"
+  expect dodging(:cat, 28).evasion == "NO! HELP! MERCY! NOT THAT! SMALL FURIOUS TIGER!"
 }

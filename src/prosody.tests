@@ -58,6 +58,10 @@ fn looks_like_one_syllable(word: Str) -> Bool {
 
 fn marks_of(word: Str) -> Text {
   bare = word.trim_suffix("'s").trim_suffix("'")
+  if word.ends_with("'s") and ["ch", "sh", "ge", "ce", "s", "x"].any(hiss => bare.ends_with(hiss)) {
+    return marks_of(bare) + "u"  // "witch's" has a syllable more than "witch".
+  }
+
   if stresses.get(bare) is some(marks) { return marks }
   if looks_like_one_syllable(bare) { "?" } else { "<{bare} isn't in stresses.txt>" }
 }

@@ -2,15 +2,15 @@
 cat mat spat flat
 lamp cramp amp damp
 vicar quicker flicker thicker
-clock sock shock
-chair dare air there
-dog log frog agog
-cake shake lake bake
+clock sock shock tock
+chair dare air there beware
+dog log frog agog jog
+cake shake lake bake break
 parrot carrot garret claret
 kettle metal settle
 door floor more
-bell tell well fell
-broom room gloom
+bell tell well fell hell
+broom room gloom doom
 mouse house
 fish swish wish dish
 custard mustard mustered flustered
@@ -18,10 +18,10 @@ table able cable
 phone tone own groan
 drum thumb numb
 spoon afternoon moon soon
-fiddle middle riddle
+fiddle middle riddle diddle
 baby maybe be
 plumber summer
-cheese knees breeze
+cheese knees breeze please
 book look cook shook
 goose loose excuse truce
 flute mute toot
@@ -29,7 +29,7 @@ bust dust disgust
 fern turn burn urn
 candle handle scandal
 nun run fun one
-soup loop swoop
+soup loop swoop stoop
 wig big jig
 spark lark
 tray way
