@@ -4,6 +4,7 @@ import io
 import ./cast { Cast }
 import ./couplets
 import ./finale
+import ./scene
 import ./walk { Walk }
 
 // Shuffle across a carpet in wool socks, dodging rhymes until they all discharge at once.
@@ -14,6 +15,7 @@ data Options {
 Options is cli.Cli { seed as "--seed N" }
 
 const controls = `Press Enter to take a step, or type "reach" to put out a finger.`
+const steps_between_reminders = 4
 
 type Command = step | reach | quit
 
@@ -57,27 +59,39 @@ fn introduce(edit input: io.Reader, seed: Int) -> Walk? {
   }
 }
 
-fn print_verse(cast: Cast, lines: [Text]) {
-  for line in lines { Console.print("  {cast.fill(line)}") }
+fn show(lines: [Text]) {
+  for line in lines { Console.print("  {line}") }
+  Console.print("")
+}
+
+fn recite(cast: Cast, verse: [Text]) { show(verse.map(line => cast.fill(line))) }
+
+fn take_step(edit walk: Walk) {
+  dodged = walk.step()
+  recite(walk.cast, couplets.dodging(dodged, walk.charge.size).lines())
+  show(scene.picture(walk.cast, walk.charge.size))
+  if walk.charge.size % steps_between_reminders == 0 { Console.print(controls) }
+}
+
+fn discharge(walk: Walk) {
+  recite(walk.cast, finale.verse(walk.charge) + [finale.landing])
+  Console.print(walk.cast.fill(finale.apology))
 }
 
 fn play(seed: Int) {
   var input = io.stdin()
+  Console.print("THE RHYME BUILDS UP\n")
   var walk = introduce(edit input, seed) else return
+  Console.print("")
+  show(scene.picture(walk.cast, 0))
   Console.print(controls)
   loop {
     match read_command(edit input) {
-      :step => {
-        dodged = walk.step()
-        print_verse(walk.cast, couplets.dodging(dodged, walk.charge.size).lines())
-      }
-      :reach => break
+      :step => take_step(edit walk)
+      :reach => return discharge(walk)
       :quit => return
     }
   }
-
-  print_verse(walk.cast, finale.verse(walk.charge) + [finale.landing])
-  Console.print(walk.cast.fill(finale.apology))
 }
 
 fn main() -> u8 {

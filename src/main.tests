@@ -2,19 +2,23 @@
 import server/scenarios { CommandResult, run_command }
 import ./things { Thing }
 
-fn with_tool(scene: fn()) { scenarios.run(main, autostart: false, scene) }
+fn with_tool(session: fn()) { scenarios.run(main, autostart: false, session) }
 
 // Names the two people, and then types the moves.
 fn run_named(arguments: Str, moves: Str) -> CommandResult {
   run_command(arguments, input: "Ada, she\nUncle Ted\n{moves}")
 }
 
-test "each Enter prints a couplet that swerves" with scenarios {
+test "each Enter prints a couplet that swerves, and one more crackle" with scenarios {
   with_tool(() => {
     steps = each(0, 1, 5, 40)
     played = run_named("", "\n".repeat(steps))
     expect played.exit_code == 0
     expect played.stdout.count("... ") == steps
+
+    socks = played.stdout.lines().filter(line => line.contains("(_| |_)"))
+    expect socks.size == steps + 1
+    for taken, row in socks { expect row.count("*") == taken }
   })
 }
 
@@ -73,5 +77,14 @@ test "with nobody named, nothing happens" with scenarios {
   with_tool(() => {
     played = run_command("", input: each("", "Ada\n"))
     expect played.exit_code == 0 and not played.stdout.contains("Sorry")
+  })
+}
+
+test "nothing that's printed before the spark has any of the words in it" (seed: u32)
+    with scenarios {
+  with_tool(() => {
+    moves = "\n".repeat(40) + "cat\nquit\n"
+    printed = run_command("--seed {seed}", input: "\n\n{moves}").stdout.lower_ascii()
+    expect Thing.all.filter(thing => printed.contains(thing.name)) == []
   })
 }
