@@ -1,5 +1,5 @@
 // The discharge: one sentence, in which every withheld word hits the next.
-part mishaps
+part disasters, mishaps
 
 import ./things { Thing }
 
@@ -23,17 +23,17 @@ fn chain_reaction(charge: [Thing]) -> List<Text> {
   lines
 }
 
-// Rhyming couplets, whose last line runs on into `landing`.
-pub fn verse(charge: [Thing]) -> List<Text> {
-  var lines: List<Text> = [
-    "Then he put out a finger, as if for a lark,",
-    "and there hopped from that innocent nose a small spark,",
-  ]
-  lines.append(chain_reaction(charge))
-  lines.push("{next_attack(charge)} the tray,")
-  lines.push("and the tea left its cups and went all the one way:")
-  lines
-}
+// `verse` is rhyming couplets, whose last line runs on into `landing`.
+pub data Finale { verse: List<Text>, landing: Text, apology: Text }
 
-pub const landing = "over RELATIVE."
-pub const apology = `"Sorry," said WEARER. "It's the socks."`
+pub fn compose(charge: [Thing]) -> Finale {
+  if charge.is_empty() {
+    return Finale { verse: fizzle, landing: fizzle_landing, apology: fizzle_apology }
+  }
+
+  Disaster { opening, last_straw, aftermath, landing, apology } = disaster(charge.size)
+  var verse = opening + chain_reaction(charge)
+  verse.push("{next_attack(charge)} the {last_straw},")
+  verse.append(aftermath)
+  Finale { verse, landing, apology }
+}

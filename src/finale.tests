@@ -23,14 +23,35 @@ fn faults(lines: [Text]) -> List<Text> {
 // No line depends on more than two neighbours, so this tries every line that there can be.
 test "the finale scans and rhymes, whatever hits whatever" {
   first = each(Thing.all)
-  for second in Thing.all { expect faults(verse([first, second])).join("\n") == "" }
+  for second in Thing.all {
+    expect faults(compose([first, second]).verse).join("\n") == ""
+  }
 }
 
 test "each word is hit and then hits, in order, and no other comes out" (charge: List<Thing>) {
-  named = words_of(verse(charge).join(" ")).filter_map(word => Thing.from_name(word))
+  named = words_of(compose(charge).verse.join(" ")).filter_map(word => Thing.from_name(word))
   expect named == charge.flat_map(thing => [thing, thing])
 }
 
 test "the finale never stops for breath" (charge: List<Thing>) {
-  expect not verse(charge).any(line => line.has('.') or line.has('!') or line.has('?'))
+  expect not compose(charge).verse.any(line => line.has('.') or line.has('!') or line.has('?'))
+}
+
+fn laps(steps: Int) -> List<Thing> { List.filled_by(steps, at => Thing.all[at % Thing.all.size]) }
+
+test "a disaster of any size scans, rhymes and brings out just its own words" {
+  charge = laps(each(0..=70))
+  verse = compose(charge).verse
+  expect faults(verse).join("\n") == ""
+  expect words_of(verse.join(" ")).filter_map(word => Thing.from_name(word))
+    == charge.flat_map(thing => [thing, thing])
+}
+
+test "a longer walk earns a bigger disaster" {
+  landings = [0, 1, 4, 5, 8, 9, 16, 17, 100].map(steps => compose(laps(steps)).landing)
+  expect landings.map(landing => landing.trim_suffix(" RELATIVE")).join(", ")
+    == "belonging to, over, over, on, on, which was, which was, onto, onto"
+  for steps in 0..70 {
+    expect compose(laps(steps + 1)).verse.size > compose(laps(steps)).verse.size
+  }
 }

@@ -3,7 +3,7 @@ import cli
 import io
 import ./cast { Cast }
 import ./couplets
-import ./finale
+import ./finale { Finale }
 import ./scene
 import ./walk { Walk }
 
@@ -74,8 +74,10 @@ fn take_step(edit walk: Walk) {
 }
 
 fn discharge(walk: Walk) {
-  recite(walk.cast, finale.verse(walk.charge) + [finale.landing])
-  Console.print(walk.cast.fill(finale.apology))
+  Finale { verse, landing, apology } = finale.compose(walk.charge)
+  if not walk.charge.is_empty() { show(["{"Z".repeat(walk.charge.size)}AP!"]) }
+  recite(walk.cast, verse + ["    {landing}."])
+  recite(walk.cast, [apology])
 }
 
 fn play(seed: Int) {

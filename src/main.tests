@@ -88,3 +88,10 @@ test "nothing that's printed before the spark has any of the words in it" (seed:
     expect Thing.all.filter(thing => printed.contains(thing.name)) == []
   })
 }
+
+test "a finger with no charge makes no spark" with scenarios {
+  with_tool(() => {
+    printed = run_named("", "reach\n").stdout
+    expect printed.contains("belonging to Uncle Ted.") and not printed.contains("AP!")
+  })
+}

@@ -8,7 +8,7 @@ dog log frog agog jog
 cake shake lake bake break
 parrot carrot garret claret
 kettle metal settle
-door floor more
+door floor more store
 bell tell well fell hell
 broom room gloom doom
 mouse house
@@ -28,8 +28,15 @@ flute mute toot
 bust dust disgust
 fern turn burn urn
 candle handle scandal
-nun run fun one
+nun run fun one spun sun
 soup loop swoop stoop
 wig big jig
-spark lark
-tray way
+spark lark arc dark
+tray way stay
+wall hall
+main drain
+town down
+soot foot
+grid did
+bowed cloud
+height night
