@@ -14,6 +14,9 @@ fn next_attack(hit_so_far: [Thing]) -> Text {
 }
 
 fn chain_reaction(charge: [Thing]) -> List<Text> {
+  claim result.size == 2 * charge.size
+  claim every at, thing in charge { result[2 * at] == blow(next_attack(charge[..at]), thing) }
+
   var lines = List<Text>()
   for at, thing in charge {
     lines.push(blow(next_attack(charge[..at]), thing))
@@ -26,7 +29,30 @@ fn chain_reaction(charge: [Thing]) -> List<Text> {
 // `verse` is rhyming couplets, whose last line runs on into `landing`.
 pub data Finale { verse: List<Text>, landing: Text, apology: Text }
 
+spec fn closing_lines(words: Int) -> Int {
+  if words == 0 {
+    0
+  } else if words <= 4 {
+    2
+  } else if words <= 8 {
+    4
+  } else if words <= 16 {
+    6
+  } else {
+    8
+  }
+}
+
 pub fn compose(charge: [Thing]) -> Finale {
+  claim result.verse.size == 2 + 2 * charge.size + closing_lines(charge.size)
+
+  // After the opening couplet, each word has a couplet to itself, in the order collected. The spark
+  // hits the first, and each of the others is hit by the one before.
+  claim if charge.first() is some(first) { result.verse[2] == blow(spark_attack, first) }
+  claim every at in 1..charge.size {
+    result.verse[2 + 2 * at] == blow(mishap(charge[at - 1]).attack, charge[at])
+  }
+
   if charge.is_empty() {
     return Finale { verse: fizzle, landing: fizzle_landing, apology: fizzle_apology }
   }
@@ -36,4 +62,10 @@ pub fn compose(charge: [Thing]) -> Finale {
   verse.push("{next_attack(charge)} the {last_straw},")
   verse.append(aftermath)
   Finale { verse, landing, apology }
+}
+
+// Whatever was dodged on the way, a longer walk has a longer finale.
+pub proof fn longer_walk_is_worse(shorter: [Thing], longer: [Thing]) {
+  require shorter.size < longer.size
+  claim compose(shorter).verse.size < compose(longer).verse.size
 }

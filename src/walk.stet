@@ -29,6 +29,7 @@ pub fn Walk.start(cast: Cast, seed: Int) -> Walk? {
 pub fn Walk.step(edit self) -> Thing {
   // A step stores the word that it dodged, after all the others, and loses none.
   claim @charge == old @charge + [result]
+  claim @cast == old @cast
 
   thing = @route[@charge.size % @route.size]
   @charge.push(thing)
