@@ -1,5 +1,5 @@
 // These tests run the real main on a simulated machine.
-import server/scenarios { CommandResult, run_command }
+import server/scenarios { CommandResult, becomes_true, run_command, start_command }
 import ./things { Thing }
 
 fn with_tool(session: fn()) { scenarios.run(main, autostart: false, session) }
@@ -70,6 +70,9 @@ test "names that spoil every rhyme are asked for again" with scenarios {
     spoiler = Thing.all.map(thing => thing.name).join(" ")
     printed = run_command("", input: "{spoiler}\n\nAda\nGran\n\n").stdout
     expect printed.count("Who is wearing") == 2 and printed.contains("said Ada")
+
+    (before_spark, _) = printed.cut_text("ZAP!")
+    expect Thing.all.filter(thing => before_spark.lower_ascii().contains(thing.name)) == []
   })
 }
 
@@ -93,5 +96,62 @@ test "a finger with no charge makes no spark" with scenarios {
   with_tool(() => {
     printed = run_named("", "reach\n").stdout
     expect printed.contains("belonging to Uncle Ted.") and not printed.contains("AP!")
+  })
+}
+
+// Reads a transcript as a player would: which thing was each couplet about?
+fn things_dodged(walk_part: Str) -> List<Thing> {
+  lines = walk_part.lines()
+  var dodged = List<Thing>()
+  for at, line in lines {
+    if not line.contains("... ") { continue }
+    setup = lines[at - 1].trim()
+    thing = Thing.all.first_where(thing => couplets.dodging(thing, dodged.size + 1).setup == setup)
+    dodged.push(thing else panic("no couplet begins with {setup}"))
+  }
+
+  dodged
+}
+
+type Steps = Int where 1 <= it <= 70
+
+test "what was dodged is kept secret, and then all comes out in order, whoever is named" (
+  seed: u32,
+  steps: Steps,
+  in_wearer: Thing,
+  in_relative: Thing,
+) with scenarios {
+  with_tool(() => {
+    names = "Mr {in_wearer.name.upper_ascii()}son\nthe {in_relative.name}\n"
+    printed = run_command("--seed {seed}", input: names + "\n".repeat(steps) + "reach\n").stdout
+    (walk_part, some(finale_part)) = printed.cut_text("ZAP!") else panic("there was no spark")
+
+    dodged = things_dodged(walk_part)
+    expect dodged.size == steps
+    expect dodged.filter(thing => walk_part.lower_ascii().contains(thing.name)) == []
+
+    shouted = finale_part.lines().filter_map(line => {
+      Thing.all.first_where(thing => line.ends_with(" the {thing.name.upper_ascii()},"))
+    })
+
+    expect shouted == dodged
+  })
+}
+
+test "each line is answered before the next is typed" with scenarios {
+  with_tool(() => {
+    player = start_command("", has_terminal: true)
+    for (typed, expected) in [
+      ("", "Who is wearing"),
+      ("Ada\r", "which unsuspecting relative"),
+      ("Gran\r", "Press Enter"),
+      ("\r", "(_| |_) *"),
+      ("reach\r", "said Ada"),
+    ] {
+      player.type_text(typed)
+      expect becomes_true(1s, () => player.stdout().contains(expected))
+    }
+
+    expect player.wait_for_exit(1s) == 0
   })
 }

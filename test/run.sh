@@ -2,5 +2,25 @@
 # Plays the built program, $PROGRAM. It runs in an empty folder.
 set -eu
 
-printf 'Ada, she\nUncle Ted\n\n\n\n' | "$PROGRAM" > out
-test "$(grep -cF '... ' out)" = 3
+expect_count() {
+  found=$(grep -cE -- "$2" out || true)
+  [ "$found" = "$1" ] || { echo "expected $1 lines that match '$2', but got $found"; exit 1; }
+}
+
+walk() {
+  { printf 'Ada, she\nUncle Ted\n'; yes '' | head -n "$1"; echo reach; } | "$PROGRAM" > out
+  expect_count "$1" '\.\.\. '
+  expect_count "$1" ' the [A-Z]+,$'
+  expect_count 1 '^  "Sorry," said Ada'
+}
+
+walk 3
+walk 3000
+
+# On one lap of the room, everything fits an ordinary terminal.
+walk 32
+expect_count 0 '^.{81}'
+
+# A name needn't be UTF-8.
+printf 'Ad\377a\nGran\n\n' | "$PROGRAM" > out
+expect_count 1 '^  "Sorry," said Ad'
