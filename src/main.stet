@@ -75,6 +75,7 @@ fn take_step(edit walk: Walk) {
 
 fn discharge(walk: Walk) {
   Finale { verse, landing, apology } = finale.compose(walk.charge)
+  recite(walk.cast, ["WEARER takes aim at RELATIVE's nose."])
   if not walk.charge.is_empty() { show(["{"Z".repeat(walk.charge.size)}AP!"]) }
   recite(walk.cast, verse + ["    {landing}."])
   recite(walk.cast, [apology])

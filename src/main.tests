@@ -46,6 +46,7 @@ test "reaching out ends the walk, and so does the end of the input" with scenari
   with_tool(() => {
     reached = run_named("--seed 1", "\n\nreach\n\n\n")
     expect reached.stdout.count("... ") == 2
+    expect reached.stdout.contains("Ada takes aim at Uncle Ted's nose.\n\n  ZZAP!\n")
     expect reached.stdout.contains("Sorry")
     expect run_named("--seed 1", "\n\n") == reached
   })
