@@ -16,3 +16,17 @@
 5. Every couplet scans right up to the swerve, and the finale scans and rhymes in any order.
 6. A longer walk earns me a bigger disaster, and its lines never get looser on the way.
 7. The spark comes when I choose. No walk is too short or too long for it.
+
+## Other rules that a player would notice
+- The room holds 32 words. None is dodged twice until all have been, and each lap takes the same
+  route.
+- The end of the input counts as reaching out. If it comes before both names, the program just ends.
+- Reaching out before any step gives a short verse and an apology, but no spark.
+- Only the first word of a move counts, in any case. `step` and `s` also step, and `finger`, `touch`
+  and `zap` also reach. Anything else brings back the controls, and is never repeated, since it may
+  be a guess.
+- A wearer with no pronoun is "they", unless the name begins with a title such as Mr or Aunt.
+- Names are kept out of the lines that have to scan. They're in the captions, the finale's last
+  words and the apology.
+- If the names contain all of the words, or all but one, they're asked for again.
+- Control characters in a name, and bytes that aren't UTF-8, are shown as U+FFFD.
