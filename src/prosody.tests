@@ -1,6 +1,7 @@
 // An ear for the tests: it scans lines and hears rhymes, from the word lists in test/words/.
 
 const stress_list: [u8] = embed "../test/words/stresses.txt"
+const short_word_list: [u8] = embed "../test/words/short_words.txt"
 const rhyme_list: [u8] = embed "../test/words/rhymes.txt"
 
 const stresses: Map<Text, Text> = read_stresses()
@@ -11,7 +12,8 @@ fn entries(list: [u8]) -> List<Str> {
   text.lines().filter(line => not line.starts_with("#"))
 }
 
-// Gives each word a mark for each syllable: "/" on the beat, "u" off it, or "?" for either.
+// Gives each word a mark for each syllable: "/" on the beat, "u" off it, or "?" for either. A word
+// of one syllable may be "s" for strong or "w" for weak, and then its neighbours decide.
 fn read_stresses() -> Map<Text, Text> {
   var marks = Map<Text, Text>()
   for line in entries(stress_list) {
@@ -20,7 +22,24 @@ fn read_stresses() -> Map<Text, Text> {
     }
   }
 
+  for line in entries(short_word_list) {
+    (weight, some(words)) = line.cut(':') else panic("{line} has no weight")
+    for word in words.words() {
+      if marks.has(word) { panic("{word} is listed twice") }
+      marks[word] = weight_mark(weight)
+    }
+  }
+
   marks
+}
+
+fn weight_mark(weight: Str) -> Text {
+  match weight {
+    "weak" => "w"
+    "either" => "?"
+    "strong" => "s"
+    else => panic("{weight} isn't a weight")
+  }
 }
 
 fn stress_mark(syllable: Str) -> Text {
@@ -43,38 +62,66 @@ pub fn words_of(line: Str) -> List<Text> {
   line.split_in(word_breaks).filter(word => not word.is_empty()).map(word => word.lower_ascii())
 }
 
-// Goes by the spelling: one run of vowels, not counting a silent e.
-fn looks_like_one_syllable(word: Str) -> Bool {
-  sounded = ["ted", "ded", "ses", "ces", "ges", "ches", "shes", "xes", "zes"]
-  has_le = ["b", "c", "d", "f", "g", "k", "p", "t", "z"].any(
-    letter => ["le", "les", "led"].any(ending => word.ends_with(letter + ending))
-  )
-  if has_le or (word.size > 4 and sounded.any(ending => word.ends_with(ending))) { return false }
-
-  stem = word.strip_suffix("e") else word.strip_suffix("es") else word.trim_suffix("ed")
-  vowel_runs = stem.bytes.split_where(letter => not "aeiouy".has(letter))
-  vowel_runs.count(run => not run.is_empty()) <= 1
-}
-
 fn marks_of(word: Str) -> Text {
   bare = word.trim_suffix("'s").trim_suffix("'")
   if word.ends_with("'s") and ["ch", "sh", "ge", "ce", "s", "x"].any(hiss => bare.ends_with(hiss)) {
     return marks_of(bare) + "u"  // "witch's" has a syllable more than "witch".
   }
 
-  if stresses.get(bare) is some(marks) { return marks }
-  if looks_like_one_syllable(bare) { "?" } else { "<{bare} isn't in stresses.txt>" }
+  // Spelling is no guide, since "lion" looks as short as "loin".
+  stresses.get(bare) else "<{bare} isn't in test/words/>"
+}
+
+const pauses = ascii_set(",.:;!?()")
+
+fn scan(line: Str) -> Text {
+  var marks = ""
+  for phrase in line.split_in(pauses) {
+    for word in phrase.words() {
+      // A compound, such as "ten-foot-long", may be listed whole.
+      parts = words_of(word)
+      marks.add(stresses.get(parts.join("")) else parts.map(part => marks_of(part)).join(""))
+    }
+
+    // A weak word has nothing to lean on at the end of a phrase, as in "tucked well in".
+    if marks.strip_suffix("w") is some(rest) { marks = "{rest}?" }
+  }
+
+  marks
+}
+
+fn is_stressed(mark: u8?) -> Bool { mark is some('/' | 's') }
+
+fn fits(marks: Str, meter: Str) -> Bool {
+  if marks.size != meter.size { return false }
+  var on_beats = ""
+  for at, mark in marks.bytes {
+    is_beat = meter[at] == '/'
+    if is_beat { on_beats.add(marks[at..at + 1]) }
+    is_at_home = match mark {
+      '/' => is_beat
+      'u' => not is_beat
+      '?' => true
+
+      // "As quiet AS a mouse" will do, but "heaps OF old fur" won't.
+      'w' => not is_beat or not (is_stressed(marks.get(at - 1)) or is_stressed(marks.get(at + 1)))
+
+      // One strong word can be hurried over between two beats, but not two.
+      's' => is_beat or not (meter.get(at + 1) is some('u') and is_stressed(marks.get(at + 1)))
+      else => false
+    }
+
+    if not is_at_home { return false }
+  }
+
+  // The ear loses the beat if two in a row fall on weak words.
+  not on_beats.contains("ww")
 }
 
 // Says what's wrong if the line fits none of the meters, which are written as in "u/u/".
 pub fn stumble(line: Str, meters: [Text]) -> Text? {
-  marks = words_of(line).map(word => marks_of(word)).join("")
-  fits = meters.any(meter => {
-    meter.size == marks.size
-      and every at in 0..marks.size { marks[at] == '?' or marks[at] == meter[at] }
-  })
-
-  if fits { none } else { "{line} scans as {marks}" }
+  marks = scan(line)
+  if meters.any(meter => fits(marks, meter)) { none } else { "{line} scans as {marks}" }
 }
 
 // A line may end on its last beat, or one syllable after it.
@@ -92,12 +139,35 @@ pub fn rhymes(word: Str, other: Str) -> Bool {
     and rhyme_families.get(word) == rhyme_families.get(other)
 }
 
+// Whether the line is refused for its rhythm, and not just for a word that isn't listed.
+fn limps(line: Str, meters: [Text]) -> Bool {
+  stumble(line, meters) is some(fault) and not fault.contains("isn't in")
+}
+
 test "the ear tells good verse from bad" {
   expect stumble("He slid one foot beyond the mat,", iambic(4)) is none
-  expect stumble("He slid one foot beyond the mat,", iambic(3)) is not none
+  expect limps("He slid one foot beyond the mat,", iambic(3))
   expect stumble("Beyond the mat he nearly slid", iambic(4)) is none
-  expect stumble("Nearly he slid beyond the mat", iambic(4)) is not none
-  expect stumble("He slid one slipper beyond the mat", iambic(4)) is not none
+  expect limps("Nearly he slid beyond the mat", iambic(4))
+  expect limps("He slid one slipper beyond the mat", iambic(4))
   expect rhymes("mat", "cat")
   expect not rhymes("mat", "lamp") and not rhymes("cat", "cat") and not rhymes("orange", "silver")
+}
+
+test "the ear hears the weight of short words" {
+  expect stumble("A wagging heap lay like a log.", iambic(4)) is none
+  expect stumble("as quiet as a mouse", iambic(3)) is none
+  expect stumble("well in, and did not beat the drum", iambic(4)) is none
+  expect limps("Heaps of old fur lay like a log.", iambic(4))
+  expect limps("A frond hung from an urn.", iambic(3))
+  expect limps("Dog and cat and mouse and fish", iambic(3))
+  expect limps("and if it at the cat", iambic(3))
+
+  expect stumble("and the dog bit the cat, and the cat bit the mouse", anapestic()) is none
+  expect limps("and the dog, big bad dog, bit the cat on the nose", anapestic())
+  expect limps("the dog and the cat bit the mouse on the big nose", anapestic())
+}
+
+test "the ear doesn't guess at a word that it hasn't been taught" {
+  expect stumble("He nearly brushed the lion", iambic(3)) is not none
 }

@@ -92,7 +92,7 @@ table three_beats(thing: Thing) -> Couplet {
   :bust    =>
     Couplet("A plinth. A head. Some dust.", "He missed the marble", "um, the start of a statue.")
   :fern    => Couplet(
-    "A frond hung from an urn.",
+    "Its fronds obscured an urn.",
     "He ducked beneath the",
     "er, the shrub with the feathers.",
   )
