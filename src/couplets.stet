@@ -22,7 +22,7 @@ pub fn dodging(thing: Thing, charge: Size) -> Couplet {
   couplet
 }
 
-const yelps: List<Text> = ["NO!", "ARGH!", "NOT THAT!", "HELP!", "NNGH!", "WAIT!", "MERCY!"]
+const yelps: List<Text> = ["NO!", "ARGH!", "NOT YET!", "HELP!", "NNGH!", "WAIT!", "MERCY!"]
 
 // Once the lines can get no tighter, it takes longer and longer to think of an evasion.
 fn panic_at(charge: Size) -> Text {

@@ -45,5 +45,5 @@ test "the evasions get more desperate" {
   expect dodging(:cat, 5).evasion == "er, the mewing department."
   expect dodging(:cat, 12).evasion == "SMALL FURIOUS TIGER!"
   expect dodging(:cat, 14).evasion == "NO! SMALL FURIOUS TIGER!"
-  expect dodging(:cat, 28).evasion == "NO! HELP! MERCY! NOT THAT! SMALL FURIOUS TIGER!"
+  expect dodging(:cat, 28).evasion == "NO! HELP! MERCY! NOT YET! SMALL FURIOUS TIGER!"
 }

@@ -50,7 +50,10 @@ fn stress_mark(syllable: Str) -> Text {
 fn read_rhymes() -> Map<Text, Int> {
   var families = Map<Text, Int>()
   for family, line in entries(rhyme_list) {
-    for word in line.words() { families[word] = family }
+    for word in line.words() {
+      if families.has(word) { panic("{word} is listed twice") }
+      families[word] = family
+    }
   }
 
   families
