@@ -7,11 +7,16 @@ import ./things { Thing }
 pub data Couplet { setup: Text, run_up: Text, evasion: Text }
 
 fn Couplet.new(setup: Str, run_up: Str, evasion: Str) -> Couplet {
+  proved require not setup.is_empty() and not run_up.is_empty() and not evasion.is_empty()
+
   Couplet { setup, run_up, evasion }
 }
 
 // `charge` counts the words withheld so far, including this one.
 pub fn dodging(thing: Thing, charge: Size) -> Couplet {
+  // There's always something to swerve into, besides the yelps.
+  claim result.evasion.size > panic_at(charge).size
+
   var couplet = match charge {
     0..=4 => four_beats(thing)
     5..=8 => three_beats(thing)
@@ -40,3 +45,12 @@ fn panic_at(charge: Size) -> Text {
 }
 
 pub fn Couplet.lines(self) -> List<Text> { [@setup, "{@run_up}... {@evasion}"] }
+
+// Every couplet that a walk of any length can print is printed by this charge, so the tests, which
+// read that far, have read them all.
+const full_charge = 40
+
+pub proof fn later_couplets_are_repeats(thing: Thing, charge: Size) {
+  require charge > full_charge
+  claim dodging(thing, charge) == dodging(thing, charge - yelps.size)
+}

@@ -1,8 +1,5 @@
 import ./prosody { iambic, last_word, rhymes, stumble, words_of }
 
-// Every couplet that a walk of any length can print is printed by this charge.
-const full_charge = 40
-
 test "the spec's own couplet" {
   expect dodging(:cat, 1).lines()
     == ["He slid one foot beyond the mat,", "and very nearly brushed the... household mammal."]
@@ -46,4 +43,34 @@ test "the evasions get more desperate" {
   expect dodging(:cat, 12).evasion == "SMALL FURIOUS TIGER!"
   expect dodging(:cat, 14).evasion == "NO! SMALL FURIOUS TIGER!"
   expect dodging(:cat, 28).evasion == "NO! HELP! MERCY! NOT YET! SMALL FURIOUS TIGER!"
+}
+
+fn is_yelp(cry: Str) -> Bool { yelps.has("{cry.trim()}!") }
+
+// An evasion is polite (0), flustered (1) or shouted (2), and each yelp before it adds one more.
+fn desperation(evasion: Str) -> Int {
+  if evasion == evasion.upper_ascii() { return 2 + evasion.split('!').list().count(is_yelp) }
+  if words_of(evasion).any(word => word is "er" | "um") { 1 } else { 0 }
+}
+
+test "every evasion is as desperate as its place in the walk" {
+  charge = each(1..=full_charge)
+  expected = min((charge - 1) / 4, 6)
+  expect Thing.all.filter(thing => desperation(dodging(thing, charge).evasion) != expected) == []
+}
+
+test "every couplet swerves into words of its own, and finishes its sentence" {
+  charge = each(1..=full_charge)
+  var swerves = Set<Text>()
+  for thing in Thing.all {
+    couplet = dodging(thing, charge)
+    expect couplet.lines() == [couplet.setup, couplet.run_up + "... " + couplet.evasion]
+    expect couplet.evasion.ends_with(".") or couplet.evasion.ends_with("!")
+
+    cries = couplet.evasion.split('!').filter(cry => not is_yelp(cry))
+    swerve = words_of(cries.join(" ")).filter(word => word is not "er" | "um" | "the").join(" ")
+    expect swerve.bytes.any(letter => letter.is_letter())
+    expect not swerves.has(swerve)
+    swerves.add(swerve)
+  }
 }
