@@ -1,3 +1,4 @@
+import ./grammar { misfits }
 import ./prosody { iambic, last_word, rhymes, stumble, words_of }
 
 test "the spec's own couplet" {
@@ -73,4 +74,9 @@ test "every couplet swerves into words of its own, and finishes its sentence" {
     expect not swerves.has(swerve)
     swerves.add(swerve)
   }
+}
+
+test "every couplet suits any pronoun" {
+  charge = each(1..=full_charge)
+  expect Thing.all.flat_map(thing => misfits(dodging(thing, charge).lines().join(" "))) == []
 }

@@ -1,3 +1,4 @@
+import ./grammar { misfits }
 import ./prosody { anapestic, last_word, rhymes, stumble, words_of }
 
 test "the cat hits the lamp and the lamp hits the vicar" {
@@ -54,4 +55,10 @@ test "a longer walk earns a bigger disaster" {
   for steps in 0..70 {
     expect compose(laps(steps + 1)).verse.size > compose(laps(steps)).verse.size
   }
+}
+
+// The finale is all one sentence, so it's read a line at a time.
+test "every line of the finale suits any pronoun" {
+  Finale { verse, landing, apology } = compose(laps(each(0..=Thing.all.size)))
+  expect (verse + [landing, apology]).flat_map(line => misfits(line)) == []
 }

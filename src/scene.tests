@@ -1,3 +1,6 @@
+import ./grammar { misfits }
+import ./things { Thing }
+
 test "the picture after three steps" {
   expect picture(Cast("Ada", "the vicar"), 3) == [
     "    ,,,     Ada's fringe begins to lift.",
@@ -26,4 +29,10 @@ test "the hair rises, and never falls" {
   for charge in 0..13 {
     expect height(head(charge + 4).hair) > height(head(charge).hair)
   }
+}
+
+test "every caption suits any pronoun, and gives no word away" {
+  captions = (hair_reports + pastimes).join(" ")
+  expect misfits(captions) == []
+  expect Thing.all.filter(thing => captions.lower_ascii().contains(thing.name)) == []
 }

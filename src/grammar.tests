@@ -1,0 +1,43 @@
+// The verse is written about "he", and has to read as well about "she" and "they".
+import ./cast { Cast }
+import ./prosody { words_of }
+
+const sentence_ends = ascii_set(".!?")
+const masculine: List<Text> = ["he", "him", "his", "himself"]
+
+// The words that follow "they" in a sentence and end in s, but aren't verbs.
+const not_verbs: List<Text> = ["as", "father's", "miss", "poet's", "windows"]
+
+// This errs toward yes, so a new plural has to be added to `not_verbs`.
+fn may_be_singular_verb(word: Str) -> Bool {
+  word.trim_suffix("n't").ends_with("s") and not not_verbs.has(word)
+}
+
+fn stem(word: Str) -> Text { word.cut('\'').0 }
+
+// Returns the words of a template that would be wrong for a wearer who isn't "he".
+pub fn misfits(template: Str) -> List<Text> {
+  var found = List<Text>()
+  for sentence in Cast("Sam, they", "").fill(template).split_in(sentence_ends) {
+    words = words_of(sentence)
+    found.append(words.filter(word => masculine.has(stem(word))))
+
+    // A question puts the verb first.
+    subject_at = words.find_where(word => stem(word) == "they") else continue
+    found.append(words[max(subject_at - 1, 0)..].filter(may_be_singular_verb))
+  }
+
+  found
+}
+
+test misfits {
+  "He held his breath, and he'd missed it."   => []
+  "It squeaks! He ran."                       => []
+  "He holds his breath."                      => ["holds"]
+  "He held his breath, and nearly misses it." => ["misses"]
+  "Was he there?"                             => ["was"]
+  "He doesn't dare."                          => ["doesn't"]
+  "He's there."                               => ["they's"]
+  "He hid himself."                           => ["himself"]
+  "NOT HIS!"                                  => ["his"]
+}
