@@ -68,8 +68,15 @@ const pastimes: List<Text> = [
   "RELATIVE dozes off, nose foremost.",
 ]
 
+spec fn crackles_in(row: Str) -> Int { row.bytes.count(byte => byte == '*') }
+
 // This is given the size of the charge and not its words, so it can't give one away.
 pub fn picture(cast: Cast, charge: Size) -> List<Text> {
+  // It begins with the hair for this charge, and ends with the socks and a crackle for each word.
+  claim result.size == head(charge).hair.size + 2
+  claim every at, row in head(charge).hair { result[at].starts_with("  {row}") }
+  claim crackles_in(result[result.size - 1]) == charge
+
   hair_report = cast.fill(hair_reports[min(charge, hair_reports.size - 1)])
   pastime = cast.fill(pastimes[charge % pastimes.size])
 
@@ -79,4 +86,18 @@ pub fn picture(cast: Cast, charge: Size) -> List<Text> {
   rows + ["  {face}   {pastime}", socks(charge)]
 }
 
-fn socks(charge: Size) -> Text { "  (_| |_)" + crackle.repeat(charge) }
+fn socks(charge: Size) -> Text {
+  claim crackles_in(result) == charge
+
+  proof crackles_add_up(charge)
+  "  (_| |_)" + crackle.repeat(charge)
+}
+
+proof fn crackles_add_up(charge: Size) {
+  claim crackles_in(crackle.repeat(charge)) == charge
+
+  if charge > 0 {
+    crackles_add_up(charge - 1)
+    prove crackle.repeat(charge) == crackle.repeat(charge - 1) + crackle
+  }
+}
