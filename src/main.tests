@@ -31,14 +31,27 @@ test "a seed repeats a walk, and has to be a number" with scenarios {
   })
 }
 
+test "with no seed, each run takes a route of its own" with scenarios {
+  with_tool(() => {
+    lap = "\n".repeat(Thing.all.size)
+    expect Set.of(List.filled_by(20, _ => run_named("", lap).stdout)).size == 20
+  })
+}
+
 test parse_command {
   ""                   => :step
   "  "                 => :step
   "Step"               => :step
+  "s"                  => :step
   "r"                  => :reach
   ` "REACH!" `         => :reach
   "reach out a finger" => :reach
+  "finger"             => :reach
+  "touch"              => :reach
+  "Zap."               => :reach
+  "quit"               => :quit
   "q"                  => :quit
+  "don't reach"        => none
   "rhubarb"            => none
 }
 

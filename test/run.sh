@@ -21,6 +21,16 @@ walk 3000
 walk 32
 expect_count 0 '^.{81}'
 
+# With no seed, the next run takes another route.
+mv out first
+walk 32
+if cmp -s first out; then echo "two runs took the same route"; exit 1; fi
+
 # A name needn't be UTF-8.
 printf 'Ad\377a\nGran\n\n' | "$PROGRAM" > out
 expect_count 1 '^  "Sorry," said Ad'
+
+# Input that can't be read is reported, and doesn't count as reaching out.
+status=0
+"$PROGRAM" < . > out 2> errors || status=$?
+[ "$status" = 1 ] && grep -q '^rhyme: ' errors || { echo "a failed read exited with $status"; exit 1; }
