@@ -1,5 +1,5 @@
 import ./grammar { misfits }
-import ./prosody { anapestic, last_word, rhymes, stumble, words_of }
+import ./prosody { verse_faults, words_of }
 
 test "the cat hits the lamp and the lamp hits the vicar" {
   expect chain_reaction([:cat, :lamp, :vicar]) == [
@@ -12,20 +12,11 @@ test "the cat hits the lamp and the lamp hits the vicar" {
   ]
 }
 
-fn faults(lines: [Text]) -> List<Text> {
-  var found = lines.filter_map(line => stumble(line, anapestic()))
-  for pair in lines.chunks(2) {
-    if not rhymes(last_word(pair[0]), last_word(pair[1])) { found.push("{pair} doesn't rhyme") }
-  }
-
-  found
-}
-
 // No line depends on more than two neighbours, so this tries every line that there can be.
 test "the finale scans and rhymes, whatever hits whatever" {
   first = each(Thing.all)
   for second in Thing.all {
-    expect faults(compose([first, second]).verse).join("\n") == ""
+    expect verse_faults(compose([first, second]).verse).join("\n") == ""
   }
 }
 
@@ -43,7 +34,7 @@ fn laps(steps: Int) -> List<Thing> { List.filled_by(steps, at => Thing.all[at % 
 test "a disaster of any size scans, rhymes and brings out just its own words" {
   charge = laps(each(0..=70))
   verse = compose(charge).verse
-  expect faults(verse).join("\n") == ""
+  expect verse_faults(verse).join("\n") == ""
   expect words_of(verse.join(" ")).filter_map(word => Thing.from_name(word))
     == charge.flat_map(thing => [thing, thing])
 }

@@ -1,5 +1,8 @@
 // These tests run the real main on a simulated machine.
 import server/scenarios { CommandResult, becomes_true, run_command, start_command }
+import ./cast { Pronoun }
+import ./model { Move }
+import ./prosody { verse_faults }
 import ./things { Thing }
 
 fn with_tool(session: fn()) { scenarios.run(main, autostart: false, session) }
@@ -150,6 +153,44 @@ test "what was dodged is kept secret, and then all comes out in order, whoever i
 
     expect shouted == dodged
   })
+}
+
+fn expect_model(seed: Int, pronoun: Pronoun, moves: [Move]) {
+  typed = "Ada, {pronoun.name}\nUncle Ted\n" + moves.map(move => move.typed()).join("")
+  played = run_command("--seed {seed}", input: typed)
+  expect played == CommandResult { exit_code: 0, stdout: model.transcript(seed, pronoun, moves) }
+}
+
+test "any moves print just what a plain model does" (seed: Int, pronoun: Pronoun, moves: List<Move>)
+    with scenarios {
+  with_tool(() => expect_model(seed, pronoun, moves))
+}
+
+// Generated moves seldom walk far before they reach or quit.
+test "a walk of any length prints just what the model does" with scenarios {
+  with_tool(() => {
+    steps = each(0..=70)
+    expect_model(steps, Pronoun.all[steps % 3], List.filled(steps, Move.step) + [:reach])
+  })
+}
+
+test "the finale scans and rhymes as it's printed, with a couplet for each word" with scenarios {
+  with_tool(() => {
+    steps = each(1, 5, 9, 17, 40)
+    printed = run_command("", input: "\n\n" + "\n".repeat(steps) + "reach\n").stdout
+    (_, some(after_spark)) = printed.cut_text("ZAP!\n\n") else panic("there was no spark")
+
+    // The landing, which doesn't have to scan, is indented further.
+    verse = after_spark.cut_text("\n      ").0.lines().map(line => "{line.trim()}")
+    expect verse.size % 2 == 0 and verse.size >= 4 + 2 * steps
+    expect verse_faults(verse).join("\n") == ""
+  })
+}
+
+const two_steps: [u8] = embed "../test/two_steps.txt"
+
+test "the README's game, to the letter" with scenarios {
+  with_tool(() => expect run_named("--seed 3", "\n\nreach\n").stdout == two_steps.utf8_lossy())
 }
 
 test "each line is answered before the next is typed" with scenarios {

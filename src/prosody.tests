@@ -131,7 +131,7 @@ pub fn stumble(line: Str, meters: [Text]) -> Text? {
 pub fn iambic(beats: Int) -> List<Text> { ["u/".repeat(beats), "u/".repeat(beats) + "u"] }
 
 // The finale's gallop, which has four beats.
-pub fn anapestic() -> List<Text> { ["uu/".repeat(4), "uu/".repeat(4) + "u"] }
+fn anapestic() -> List<Text> { ["uu/".repeat(4), "uu/".repeat(4) + "u"] }
 
 pub fn last_word(line: Str) -> Text { words_of(line).last() else panic("a line has no words") }
 
@@ -140,6 +140,16 @@ pub fn rhymes(word: Str, other: Str) -> Bool {
   word != other
     and rhyme_families.has(word)
     and rhyme_families.get(word) == rhyme_families.get(other)
+}
+
+// Says where a finale's couplets fail to gallop or to rhyme.
+pub fn verse_faults(lines: [Text]) -> List<Text> {
+  var found = lines.filter_map(line => stumble(line, anapestic()))
+  for pair in lines.chunks(2) {
+    if not rhymes(last_word(pair[0]), last_word(pair[1])) { found.push("{pair} doesn't rhyme") }
+  }
+
+  found
 }
 
 // Whether the line is refused for its rhythm, and not just for a word that isn't listed.

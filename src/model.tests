@@ -1,0 +1,85 @@
+// A plain version of a game between Ada and Uncle Ted, to compare with all that main prints. It
+// takes the route, the verse and the pictures from the program, since those have their own checks.
+import ./cast { Cast, Pronoun }
+import ./couplets
+import ./finale
+import ./scene
+import ./things { Thing }
+import ./walk { Walk }
+
+pub type Move = step | guess(Thing) | reach | quit
+
+pub fn Move.typed(self) -> Text {
+  match self {
+    :step => "\n"
+    :guess(thing) => "{thing.name}\n"
+    :reach => "reach\n"
+    :quit => "quit\n"
+  }
+}
+
+const greeting = """
+  THE RHYME BUILDS UP
+
+  Who is wearing the socks? (Just a name, or as in "Ada, she".)
+  And which unsuspecting relative is at the far end of the room?
+
+
+  """
+
+const reminder = "Press Enter to take a step, or type \"reach\" to put out a finger.\n"
+
+table forms(pronoun: Pronoun) -> List<Text> {
+  :he   => ["he", "He", "him", "his", "His"]
+  :she  => ["she", "She", "her", "her", "Her"]
+  :they => ["they", "They", "them", "their", "Their"]
+}
+
+fn filled(line: Str, pronoun: Pronoun) -> Text {
+  var done = "", word = ""
+  for letter in "{line} ".chars {
+    if letter is 'a'..='z' | 'A'..='Z' {
+      word.push_char(letter)
+    } else {
+      done.add(if forms(:he).find(word) is some(at) { forms(pronoun)[at] } else { word })
+      done.push_char(letter)
+      word.clear()
+    }
+  }
+
+  done.trim_suffix(" ").replace("WEARER", "Ada").replace("RELATIVE", "Uncle Ted")
+}
+
+fn indented(lines: [Text]) -> Text { lines.map(line => "  {line}\n").join("") + "\n" }
+
+fn stanza(lines: [Text], pronoun: Pronoun) -> Text {
+  indented(lines.map(line => filled(line, pronoun)))
+}
+
+pub fn transcript(seed: Int, pronoun: Pronoun, moves: [Move]) -> Text {
+  cast = Cast { wearer: "Ada", pronoun, relative: "Uncle Ted" }
+  var walk = Walk.start(cast, seed) else panic("the names leave nothing to dodge")
+  var dodged = List<Thing>(), page = greeting + indented(scene.picture(cast, 0)) + reminder
+  for move in moves {
+    match move {
+      :step => {
+        thing = walk.step()
+        dodged.push(thing)
+        couplet = couplets.dodging(thing, dodged.size)
+        page += stanza([couplet.setup, "{couplet.run_up}... {couplet.evasion}"], pronoun)
+        page += indented(scene.picture(cast, dodged.size))
+        if dodged.size % 4 == 0 { page += reminder }
+      }
+      :guess(_) => page += reminder
+      :reach => break
+      :quit => return page
+    }
+  }
+
+  page += "  Ada takes aim at Uncle Ted's nose.\n\n"
+  if dodged.size > 0 { page += "  " + "Z".repeat(dodged.size) + "AP!\n\n" }
+  ending = finale.compose(dodged)
+  page
+    + stanza(ending.verse + ["    {ending.landing}."], pronoun)
+    + stanza([ending.apology], pronoun)
+}
