@@ -16,6 +16,7 @@ fn next_attack(hit_so_far: [Thing]) -> Text {
 fn chain_reaction(charge: [Thing]) -> List<Text> {
   claim result.size == 2 * charge.size
   claim every at, thing in charge { result[2 * at] == blow(next_attack(charge[..at]), thing) }
+  claim every at, thing in charge { result[2 * at + 1] == mishap(thing).reaction }
 
   var lines = List<Text>()
   for at, thing in charge {
@@ -53,6 +54,17 @@ pub fn compose(charge: [Thing]) -> Finale {
     result.verse[2 + 2 * at] == blow(mishap(charge[at - 1]).attack, charge[at])
   }
 
+  // The couplet's first line ends on the word itself, and its second is that word's own rhyme.
+  claim every at, thing in charge {
+    result.verse[2 + 2 * at].ends_with(" the {thing.name.upper_ascii()},")
+      and result.verse[3 + 2 * at] == mishap(thing).reaction
+  }
+
+  // The last word hits something too.
+  claim if charge.last() is some(last) {
+    result.verse[2 + 2 * charge.size].starts_with(mishap(last).attack)
+  }
+
   if charge.is_empty() {
     return Finale { verse: fizzle, landing: fizzle_landing, apology: fizzle_apology }
   }
@@ -68,4 +80,9 @@ pub fn compose(charge: [Thing]) -> Finale {
 pub proof fn longer_walk_is_worse(shorter: [Thing], longer: [Thing]) {
   require shorter.size < longer.size
   claim compose(shorter).verse.size < compose(longer).verse.size
+}
+
+// The line that follows a word's couplet really is about that word.
+pub proof fn attacker_is_named(thing: Thing) {
+  claim mishap(thing).attack.starts_with("and the {thing.name}")
 }

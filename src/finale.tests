@@ -39,6 +39,19 @@ test "a disaster of any size scans, rhymes and brings out just its own words" {
     == charge.flat_map(thing => [thing, thing])
 }
 
+test "any word can be the last, in a disaster of any size" {
+  lead_up = laps(each(0, 4, 8, 16))
+  for last in Thing.all {
+    expect verse_faults(compose(lead_up + [last]).verse).join("\n") == ""
+  }
+}
+
+test "the landing and the apology bring out no word, and name the two people" {
+  Finale { landing, apology, .. } = compose(laps(each(0..=Thing.all.size)))
+  expect words_of("{landing} {apology}").filter_map(word => Thing.from_name(word)) == []
+  expect landing.ends_with(" RELATIVE") and apology.starts_with(`"Sorry," said WEARER`)
+}
+
 test "a longer walk earns a bigger disaster" {
   landings = [0, 1, 4, 5, 8, 9, 16, 17, 100].map(steps => compose(laps(steps)).landing)
   expect landings.map(landing => landing.trim_suffix(" RELATIVE")).join(", ")
