@@ -5,6 +5,7 @@ import ./cast { Cast }
 import ./couplets
 import ./finale { Finale }
 import ./scene
+import ./things { Thing }
 import ./walk { Walk }
 
 // Shuffle across a carpet in wool socks, dodging rhymes until they all discharge at once.
@@ -59,14 +60,40 @@ fn introduce(edit input: io.Reader, seed: Int) -> Walk? {
   }
 }
 
+spec fn indented(lines: [Text]) -> [u8] { lines.flat_map(line => "  {line}\n".bytes) + ['\n'] }
+
 fn show(lines: [Text]) {
+  claim io.printed() == indented(lines)
+
   for line in lines { Console.print("  {line}") }
   Console.print("")
 }
 
-fn recite(cast: Cast, verse: [Text]) { show(verse.map(line => cast.fill(line))) }
+fn filled(cast: Cast, verse: [Text]) -> List<Text> {
+  claim result.size == verse.size
+  claim every at, line in verse { result[at] == cast.fill(line) }
+
+  verse.map(line => cast.fill(line))
+}
+
+fn recite(cast: Cast, verse: [Text]) {
+  claim io.printed() == indented(filled(cast, verse))
+
+  show(filled(cast, verse))
+}
 
 fn take_step(edit walk: Walk) {
+  claim walk.charge.size == old walk.charge.size + 1 and walk.charge.starts_with(old walk.charge)
+
+  // It prints the couplet for the word that it stored, then the picture of the new charge, and
+  // nothing else but a reminder.
+  claim if walk.charge.last() is some(stored) {
+    couplet = couplets.dodging(stored, walk.charge.size)
+    shown = indented(filled(walk.cast, couplet.lines()))
+      + indented(scene.picture(walk.cast, walk.charge.size))
+    io.printed() == shown or io.printed() == shown + "{controls}\n".bytes
+  }
+
   dodged = walk.step()
   recite(walk.cast, couplets.dodging(dodged, walk.charge.size).lines())
   show(scene.picture(walk.cast, walk.charge.size))
@@ -74,6 +101,14 @@ fn take_step(edit walk: Walk) {
 }
 
 fn discharge(walk: Walk) {
+  // What it prints ends with every line of the finale for this charge, and then the apology.
+  spec ending = finale.compose(walk.charge)
+  claim io.printed() is some(out)
+    and out.ends_with(
+      indented(filled(walk.cast, ending.verse + ["    {ending.landing}."]))
+        + indented(filled(walk.cast, [ending.apology]))
+    )
+
   Finale { verse, landing, apology } = finale.compose(walk.charge)
   recite(walk.cast, ["WEARER takes aim at RELATIVE's nose."])
   if not walk.charge.is_empty() { show(["{"Z".repeat(walk.charge.size)}AP!"]) }
@@ -81,7 +116,24 @@ fn discharge(walk: Walk) {
   recite(walk.cast, [apology])
 }
 
+spec fn is_all_that_was_dodged(charge: [Thing]) -> Bool {
+  Walk.step.calls.size == charge.size
+    and every at, call in Walk.step.calls { call.result == charge[at] }
+}
+
 fn play(seed: Int) {
+  // The spark comes when the player reaches out, and only then. Nothing is dodged after it.
+  claim before discharge(_) { last read_command returned :reach and not discharge called }
+  claim after read_command(_) returned :reach { discharge called }
+  claim before take_step(_) { last read_command returned :step and not discharge called }
+
+  // Every move before it was a step that was shown, and it lets out just what those steps dodged.
+  claim before discharge(walk) {
+    walk.charge.size == read_command.calls.size - 1 and walk.charge.size == take_step.calls.size
+  }
+
+  claim before discharge(walk) { is_all_that_was_dodged(walk.charge) }
+
   var input = io.stdin()
   Console.print("THE RHYME BUILDS UP\n")
   var walk = introduce(edit input, seed) else return
@@ -89,6 +141,8 @@ fn play(seed: Int) {
   show(scene.picture(walk.cast, 0))
   Console.print(controls)
   loop {
+    invariant is_all_that_was_dodged(walk.charge)
+
     match read_command(edit input) {
       :step => take_step(edit walk)
       :reach => return discharge(walk)
@@ -97,7 +151,13 @@ fn play(seed: Int) {
   }
 }
 
+// There's no other way to let the words out.
+claim never uses finale.compose except [discharge]
+
 fn main() -> u8 {
+  // No walk is too short or too long, and no name too strange.
+  claim never panics
+
   options = cli.read<Options>("rhyme") catch e { return cli.report(e) }
   play(options.seed else Random.below(Int.max_value())) catch e {
     return io.report(1, "rhyme: {e}")
