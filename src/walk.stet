@@ -14,6 +14,11 @@ pub type Walk {
   claim every thing in @route { not @cast.gives_away(thing) }
   claim every thing in @charge { not @cast.gives_away(thing) }
 
+  // The route has each of the other words once, and the charge follows it.
+  claim every thing: Thing { @cast.gives_away(thing) or @route.has(thing) }
+  claim @route.all_distinct(thing => thing)
+  claim every at, thing in @charge { thing == @route[at % @route.size] }
+
 // Returns none if the names leave fewer than two words, since a thing can't hit itself.
 pub fn Walk.start(cast: Cast, seed: Int) -> Walk? {
   claim (result is none) == (Thing.all.count(thing => not cast.gives_away(thing)) < 2)
@@ -21,7 +26,13 @@ pub fn Walk.start(cast: Cast, seed: Int) -> Walk? {
 
   var route = Thing.all.filter(thing => not cast.gives_away(thing)), rng = random.new(seed)
   if route.size < 2 { return none }
+  spec unshuffled = route
+  prove every thing: Thing { Thing.all.has(thing) }
+  prove every thing: Thing { cast.gives_away(thing) or unshuffled.has(thing) }
+  prove Thing.all.all_distinct(thing => thing)
+  proof filter_keeps_distinct(Thing.all, thing => not cast.gives_away(thing))
   rng.shuffle(edit route)
+  proof permutation_distinct(route, unshuffled, thing => thing)
   Walk { cast, route }
 }
 
@@ -31,7 +42,31 @@ pub fn Walk.step(edit self) -> Thing {
   claim @charge == old @charge + [result]
   claim @cast == old @cast
 
+  // Nothing has to hit itself, and no word comes twice until every one has come once.
+  claim (old @charge).last() != result
+  claim if (old @charge).has(result) {
+    every thing: Thing { @cast.gives_away(thing) or (old @charge).has(thing) }
+  }
+
   thing = @route[@charge.size % @route.size]
+  prove if @charge.size < @route.size { not @charge.has(thing) }
+  prove if @charge.size >= @route.size {
+    every at, each in @route { @charge[at] == each }
+  }
+
   @charge.push(thing)
   thing
+}
+
+proof fn filter_keeps_distinct(things: [Thing], keep: fn(Thing) -> Bool) {
+  require things.all_distinct(thing => thing)
+  claim things.filter(keep).all_distinct(thing => thing)
+
+  if things.last() is some(last) {
+    earlier = things[..things.size - 1]
+    filter_keeps_distinct(earlier, keep)
+    prove things == earlier + [last]
+    filter_join(earlier, [last], keep)
+    prove not earlier.filter(keep).has(last)
+  }
 }
