@@ -28,5 +28,7 @@
 - A wearer with no pronoun is "they", unless the name begins with a title such as Mr or Aunt.
 - Names are kept out of the lines that have to scan. They're in the captions, the finale's last
   words and the apology.
+- A name contains a word whatever its case or width, and even with an accent on the last letter, so
+  "Nuñez" leaves out the nun.
 - If the names contain all of the words, or all but one, they're asked for again.
 - Control characters in a name, and bytes that aren't UTF-8, are shown as U+FFFD.

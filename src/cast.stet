@@ -47,9 +47,10 @@ fn pronoun_by_title(name: Str) -> Pronoun {
 }
 
 // The letters that a reader would see, without their case or width, or anything invisible.
+// Accents are split off, since one that joined a word's last letter would hide the word.
 fn as_read(name: Str) -> Text {
   var visible = ""
-  for letter in unicode.fold_full(unicode.nfkc(name)).chars {
+  for letter in unicode.fold_full(unicode.nfkd(name)).chars {
     if not unicode.is_default_ignorable(letter) { visible.push_char(letter) }
   }
 

@@ -35,3 +35,36 @@ test "either name gives away a word, however it's typed" {
   cast = each(Cast(name, "Gran"), Cast("Tom", name))
   expect Thing.all.filter(thing => cast.gives_away(thing)) == [:cat]
 }
+
+test "a word is given away even if an accent follows it" {
+  cast = Cast(each("Nun\u{303}ez", "NUN\u{303}EZ", "Nu\u{f1}ez"), "Gran")
+  expect Thing.all.filter(thing => cast.gives_away(thing)) == [:nun]
+}
+
+test "a word is given away if the capital at the start of a line would spell it" {
+  cast = Cast("Tom", "\u{df}oup")
+  expect cast.fill("RELATIVE") == "SSoup" and cast.gives_away(:soup)
+}
+
+test "a word that's printed in a name is given away, whatever is around it" (
+  before: Text,
+  thing: Thing,
+  after: Text,
+) {
+  accent = each("", "\u{301}", "\u{307}", "\u{323}")
+  cast = Cast("Tom", "{before}{thing.name}{accent}{after}")
+  printed = cast.fill("RELATIVE, RELATIVE").lower_ascii()
+  expect Thing.all.filter(other => printed.contains(other.name) and not cast.gives_away(other))
+    == []
+}
+
+test pronoun_by_title {
+  "Mr Pym"       => :he
+  "Sir Tom"      => :he
+  "Grandad"      => :he
+  "Ms. Pym"      => :she
+  "Aunt Maud"    => :she
+  "Granny Smith" => :she
+  "Dr Pym"       => :they
+  "Grandadson"   => :they
+}
