@@ -27,9 +27,7 @@ pub fn Walk.start(cast: Cast, seed: Int) -> Walk? {
   var route = Thing.all.filter(thing => not cast.gives_away(thing)), rng = random.new(seed)
   if route.size < 2 { return none }
   spec unshuffled = route
-  prove every thing: Thing { Thing.all.has(thing) }
   prove every thing: Thing { cast.gives_away(thing) or unshuffled.has(thing) }
-  prove Thing.all.all_distinct(thing => thing)
   proof filter_keeps_distinct(Thing.all, thing => not cast.gives_away(thing))
   rng.shuffle(edit route)
   proof permutation_distinct(route, unshuffled, thing => thing)
@@ -65,8 +63,6 @@ proof fn filter_keeps_distinct(things: [Thing], keep: fn(Thing) -> Bool) {
   if things.last() is some(last) {
     earlier = things[..things.size - 1]
     filter_keeps_distinct(earlier, keep)
-    prove things == earlier + [last]
-    filter_join(earlier, [last], keep)
     prove not earlier.filter(keep).has(last)
   }
 }
