@@ -33,4 +33,5 @@ expect_count 1 '^  "Sorry," said Ad'
 # Input that can't be read is reported, and doesn't count as reaching out.
 status=0
 "$PROGRAM" < . > out 2> errors || status=$?
-[ "$status" = 1 ] && grep -q '^rhyme: ' errors || { echo "a failed read exited with $status"; exit 1; }
+[ "$status" = 1 ] || { echo "a failed read exited with $status"; exit 1; }
+grep -q '^rhyme: ' errors
