@@ -16,6 +16,9 @@
 5. Every couplet scans right up to the swerve, and the finale scans and rhymes in any order.
 6. A longer walk earns me a bigger disaster, and its lines never get looser on the way.
 7. The spark comes when I choose. No walk is too short or too long for it.
+8. Every couplet swerves into something that doesn't rhyme with its word. As I go on, the evasions
+   never calm down and the hair never falls.
+9. The verse is good grammar whichever pronoun I give.
 
 ## Other rules that a player would notice
 - The room holds 32 words. None is dodged twice until all have been, and each lap takes the same

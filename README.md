@@ -32,23 +32,47 @@ eight and sixteen. Each run takes a different route, unless you give it a seed:
 ## What's proved, and what's tested
 
 Proved, for every walk:
-- A step adds the word that it dodged to the end of the charge, and loses none.
-- The finale has a couplet for each word in the charge, in that order. The spark hits the first
-  word, and each of the others is hit by the one before. The wording of those lines is only tested.
+- A step adds the word that it dodged to the end of the charge, and loses none. No word comes twice
+  running, or comes again before all the others in the walk have come once.
+- A step prints that word's couplet, then the picture, and nothing else but a reminder of the
+  controls. The evasion is never empty, and the picture's last row has one crackle for each word.
+- The finale comes once, when a move is read as reaching out, and no step comes after it. Its charge
+  is just what the steps dodged, in order. Reading the moves is only tested.
+- The finale has a couplet for each word in the charge, in that order. The first line ends on the
+  word, and the second is the one written for that word. The spark hits the first word, and each of
+  the others is hit by the one before.
+- Every line of the finale is printed, and then the apology.
 - A longer walk has a longer finale.
 - A word that was found in either name is never withheld. Finding it there is only tested.
+- No input makes the program panic. That doesn't cover running out of memory.
+
+The proofs stop at the wording: what a word's couplet says at each step, and how the names and
+pronouns go into it. It's proved that no new couplet appears after the 40th step, so the tests,
+which read that far, read them all.
 
 Only tested:
 - No dodged word is printed before the spark, even inside a longer word. The tests read every
   couplet and caption, and whole games.
 - Every couplet scans up to its swerve, and its first line rhymes with its own word and no other in
-  the room. The finale scans and rhymes for every pair of words. The tests hear by the hand-made
-  lists in test/words/, and let most words of one syllable fall on or off the beat.
-- What's printed matches the charge: a couplet and a crackle for each step, and then the finale.
+  the room. The finale scans and rhymes for every pair of words, and as it's printed.
+- The lines tighten and the evasions get more desperate at the right steps. Every evasion has words
+  in it, and none of them rhymes with the word that it dodges.
+- The hair in the picture rises at least every four steps until the 17th, and never falls. The
+  disasters come in order of size.
+- The verse suits "she" and "they" as well as "he". The test looks for a leftover "his" or the like,
+  and for a verb that ends in s in the same sentence as "they".
+- All that a game prints matches a plain model, for generated moves and for walks of up to 70 steps.
+- A seed repeats a route, and runs with no seed take different ones.
+
+The tests hear by the hand-made lists in test/words/. A word that isn't listed fails to scan, but a
+rhyme that isn't listed goes unheard in an evasion. A weak word such as "of" can't take the beat
+from a stressed neighbour. A few dozen words such as "up" and "like" may fall on or off the beat,
+and a line of nothing but strong words, such as "Knock, knock! Once more!", can be read either way.
 
 Whether a clue is easy enough, or funny, was judged by reading it.
 
 ## Adding a word
 
 Add it to src/things.stet, and the compiler will ask for its three couplets and its part in the
-finale. The tests will then ask for its rhymes and stresses.
+finale. The tests will then ask for its rhymes, and for the stress of each word that's new to them.
+List its common rhymes too, and not just those that you used.
