@@ -63,6 +63,7 @@ test pronoun_by_title {
   "Sir Tom"      => :he
   "Grandad"      => :he
   "Ms. Pym"      => :she
+  "Mrs.Pym"      => :she
   "Aunt Maud"    => :she
   "Granny Smith" => :she
   "Dr Pym"       => :they

@@ -49,6 +49,7 @@ test parse_command {
   "r"                  => :reach
   ` "REACH!" `         => :reach
   "reach out a finger" => :reach
+  "reach, slowly"      => :reach
   "finger"             => :reach
   "touch"              => :reach
   "Zap."               => :reach
@@ -79,6 +80,13 @@ test "the verse is about the people who were named" with scenarios {
     printed = run_named("", "\n".repeat(40)).stdout
     expect printed.contains("said Ada") and printed.contains("Uncle Ted.")
     expect not printed.words().any(word => word is "he" | "He" | "his" | "His" | "him")
+  })
+}
+
+test "a pronoun counts when it's typed as the question shows it" with scenarios {
+  with_tool(() => {
+    wearer = each(`"Ada, she"`, "Ada, she.", "Ada, she / her")
+    expect run_command("--seed 3", input: "{wearer}\nUncle Ted\n\n") == run_named("--seed 3", "\n")
   })
 }
 
