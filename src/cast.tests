@@ -1,3 +1,5 @@
+import ./typing { spellings }
+
 test split_pronoun {
   "Ada, she"       => ("Ada", :she)
   "Tom ,He/him"    => ("Tom", :he)
@@ -7,6 +9,28 @@ test split_pronoun {
   "uncle Ted"      => ("uncle Ted", :he)
   "Smith, Jr."     => ("Smith, Jr.", :they)
   ", she"          => (", she", :they)
+}
+
+test "a pronoun means the same however it's punctuated, and is never part of the name" {
+  pronoun = each(Pronoun.all)
+  name = each("Ada", "Uncle Jo", "'Arry", `"Big" Al`, "Smith, Jr.")
+  given = pronoun.name + each("", "/{pronoun.object}", " / {pronoun.object}")
+  expected = Cast { wearer: name, pronoun, relative: "Gran" }
+  expect spellings(given).filter(typed => Cast("{name}, {typed}", "Gran") != expected) == []
+}
+
+test "quotes round a name and its pronoun are part of neither" {
+  pronoun = each(Pronoun.all)
+  name = each("Ada", "Ada O'Neil", "Smith, Jr.")
+  (open, close) = each((`"`, `"`), ("'", "'"), ("“", "”"), ("‘", "’"))
+  closing = each(close, ".{close}", "{close}.")
+  expect Cast("{open}{name}, {pronoun.name}{closing}", "Gran")
+    == Cast { wearer: name, pronoun, relative: "Gran" }
+}
+
+test "what only begins like a pronoun stays in the name" {
+  name = each("Ada, Sheriff", "Adam, He-Man", "Ayesha, she who must be obeyed", `"Ada, Jr."`)
+  expect Cast(name, "Gran") == Cast { wearer: name, pronoun: :they, relative: "Gran" }
 }
 
 test "a blank answer gets the usual person" {
@@ -68,4 +92,16 @@ test pronoun_by_title {
   "Granny Smith" => :she
   "Dr Pym"       => :they
   "Grandadson"   => :they
+}
+
+test "every title means the same however it's punctuated" {
+  (pronoun, titles) = each(
+    (Pronoun.he, "Mr Sir Lord Uncle Dad Father Grandpa Grandad"),
+    (Pronoun.she, "Mrs Ms Miss Lady Aunt Auntie Mum Mom Mother Gran Granny Grandma"),
+  )
+
+  for title in titles.words() {
+    names = spellings(title).flat_map(typed => [typed, "{typed} Pym"]) + ["{title}.Pym"]
+    expect names.filter(name => Cast(name, "").pronoun != pronoun) == []
+  }
 }

@@ -4,6 +4,7 @@ import ./cast { Pronoun }
 import ./model { Move }
 import ./prosody { verse_faults }
 import ./things { Thing }
+import ./typing { spellings }
 
 fn with_tool(session: fn()) { scenarios.run(main, autostart: false, session) }
 
@@ -57,6 +58,18 @@ test parse_command {
   "q"                  => :quit
   "don't reach"        => none
   "rhubarb"            => none
+}
+
+test "a move means the same however it's punctuated, and whatever follows it" {
+  word = each("step", "s", "reach", "r", "finger", "touch", "zap", "quit", "q")
+  rest = each("", " slowly")
+  expect spellings(word).filter(typed => parse_command(typed + rest) != parse_command(word)) == []
+}
+
+// Reaching out and quitting can't be taken back.
+test "a word that only begins like a move isn't one" {
+  word = each("reaching", "R.I.P.", "r2d2", "Q-tip", "s'pose", "ré", "\u{1b}[R", "-")
+  expect spellings(word).filter(typed => parse_command(typed) is not none) == []
 }
 
 test "reaching out ends the walk, and so does the end of the input" with scenarios {
