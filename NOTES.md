@@ -25,10 +25,14 @@
   route.
 - The end of the input counts as reaching out. If it comes before both names, the program just ends.
 - Reaching out before any step gives a short verse and an apology, but no spark.
-- Only the first word of a move counts, in any case. `step` and `s` also step, and `finger`, `touch`
-  and `zap` also reach. Anything else brings back the controls, and is never repeated, since it may
-  be a guess.
-- A wearer with no pronoun is "they", unless the name begins with a title such as Mr or Aunt.
+- Only the first word of a move counts. `step` and `s` also step, and `finger`, `touch` and `zap`
+  also reach. Anything else brings back the controls, and is never repeated, since it may be a guess.
+- A pronoun is he, she or they, after the name's last comma, and "she/her" will do for "she".
+- A wearer with no pronoun is "they", unless the name begins with one of these titles. He: Mr, Sir,
+  Lord, Uncle, Dad, Father, Grandpa, Grandad. She: Mrs, Ms, Miss, Lady, Aunt, Auntie, Mum, Mom,
+  Mother, Gran, Granny, Grandma.
+- A move, a pronoun or a title counts in any case, and with any punctuation round it. Quotes round a
+  name and its pronoun together are dropped.
 - Names are kept out of the lines that have to scan. They're in the captions, the finale's last
   words and the apology.
 - A name contains a word whatever its case or width, and even with an accent on the last letter, so

@@ -2,6 +2,7 @@
 import printf
 import unicode
 import ./things { Thing }
+import ./typed
 
 pub table Pronoun | object: Str | possessive: Str {
   he              | "him"       | "his"
@@ -27,18 +28,36 @@ fn tidy(answer: Str) -> Text? {
 }
 
 fn split_pronoun(answer: Str) -> (Text, Pronoun) {
-  if answer.cut_last(',') is (name, some(ending)) and not name.is_blank() {
+  if typed.without_closing_marks(answer).cut_last(',') is (before_comma, some(ending)) {
+    name = unquoted(before_comma, answer.trim_prefix("{before_comma},")).trim()
+
     // "she/her" will do for "she".
-    (subject, _) = ending.trim().cut('/')
-    if Pronoun.from_name(subject.lower_ascii()) is some(pronoun) { return (name.trim(), pronoun) }
+    (subject, _) = ending.cut('/')
+    if Pronoun.from_name(typed.bare(subject)) is some(pronoun) and not name.is_empty() {
+      return (name, pronoun)
+    }
   }
 
   (answer, pronoun_by_title(answer))
 }
 
+const quotes: List<(Text, Text)> = [(`"`, `"`), ("'", "'"), ("“", "”"), ("‘", "’")]
+
+// The question shows "Ada, she" in quotes. One that closes after the pronoun isn't part of the
+// name.
+fn unquoted(name: Str, after_comma: Str) -> Text {
+  for (open, close) in quotes {
+    is_closed_later = after_comma.contains(close) and not after_comma.trim().starts_with(open)
+    if is_closed_later and name.strip_prefix(open) is some(inside) { return inside }
+  }
+
+  name
+}
+
 fn pronoun_by_title(name: Str) -> Pronoun {
-  (title, _) = name.cut(' ')
-  match title.trim_suffix(".").lower_ascii() {
+  // A full stop ends a title even with no space after it, as in "Mrs.Pym".
+  title = typed.first_word(name.cut('.').0) else return :they
+  match title {
     "mr" | "sir" | "lord" | "uncle" | "dad" | "father" | "grandpa" | "grandad" => :he
     "mrs" | "ms" | "miss" | "lady" | "aunt" | "auntie" | "mum" | "mom" | "mother" => :she
     "gran" | "granny" | "grandma" => :she

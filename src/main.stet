@@ -6,6 +6,7 @@ import ./couplets
 import ./finale { Finale }
 import ./scene
 import ./things { Thing }
+import ./typed
 import ./walk { Walk }
 
 // Shuffle across a carpet in wool socks, dodging rhymes until they all discharge at once.
@@ -22,8 +23,8 @@ type Command = step | reach | quit
 
 // Returns none if the line isn't understood.
 fn parse_command(line: Str) -> Command? {
-  first_word = line.words().first() else return :step
-  match first_word.trim_chars(ascii_set(`".!`)).lower_ascii() {
+  first_word = typed.first_word(line) else return :step
+  match first_word {
     "step" | "s" => :step
     "reach" | "r" | "finger" | "touch" | "zap" => :reach
     "quit" | "q" => :quit
