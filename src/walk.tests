@@ -20,6 +20,10 @@ test "the seed chooses the route" {
   expect charge_after(8, 1) != charge_after(8, 2)
 }
 
+test "a seed takes the same route for Isabella, who only has to miss the bell" {
+  expect charge_after(6, 3, relative: "Isabella") == charge_after(6, 3, relative: "Ada")
+}
+
 test "a word that's in a name is left out, and the rest are not" (seed: Int) {
   charge = charge_after(100, seed, relative: "Catherine the vicar")
   expect Thing.all.filter(thing => not charge.has(thing)) == [:cat, :vicar]
