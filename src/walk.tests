@@ -24,6 +24,13 @@ test "a seed takes the same route for Isabella, who only has to miss the bell" {
   expect charge_after(6, 3, relative: "Isabella") == charge_after(6, 3, relative: "Ada")
 }
 
+test "names only take their own words out of a seed's route" (seed: Int, named: List<Thing>) {
+  spoiled = named.first_items(Thing.all.size - 2)
+  expected = charge_after(Thing.all.size, seed).filter(thing => not spoiled.has(thing))
+  relative = spoiled.map(thing => thing.name).join(" ")
+  expect charge_after(expected.size, seed, relative) == expected
+}
+
 test "a word that's in a name is left out, and the rest are not" (seed: Int) {
   charge = charge_after(100, seed, relative: "Catherine the vicar")
   expect Thing.all.filter(thing => not charge.has(thing)) == [:cat, :vicar]
