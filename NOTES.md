@@ -23,6 +23,7 @@
 ## Other rules that a player would notice
 - The room holds 32 words. None is dodged twice until all have been, and each lap takes the same
   route.
+- A seed gives the same route whoever is named, less any words that are in the names.
 - The end of the input counts as reaching out. If it comes before both names, the program just ends.
 - Reaching out before any step gives a short verse and an apology, but no spark.
 - Only the first word of a move counts. `step` and `s` also step, and `finger`, `touch` and `zap`

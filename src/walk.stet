@@ -24,13 +24,17 @@ pub fn Walk.start(cast: Cast, seed: Int) -> Walk? {
   claim (result is none) == (Thing.all.count(thing => not cast.gives_away(thing)) < 2)
   claim if result is some(walk) { walk.charge.is_empty() and walk.cast == cast }
 
-  var route = Thing.all.filter(thing => not cast.gives_away(thing)), rng = random.new(seed)
+  // The whole room is shuffled, so that a seed gives the same order whoever is named.
+  var room: List<Thing> = Thing.all, rng = random.new(seed)
+  rng.shuffle(edit room)
+  route = room.filter(thing => not cast.gives_away(thing))
+  proof permutation_filter(room, Thing.all, thing => not cast.gives_away(thing))
   if route.size < 2 { return none }
-  spec unshuffled = route
-  prove every thing: Thing { cast.gives_away(thing) or unshuffled.has(thing) }
-  proof filter_keeps_distinct(Thing.all, thing => not cast.gives_away(thing))
-  rng.shuffle(edit route)
-  proof permutation_distinct(route, unshuffled, thing => thing)
+  prove every thing: Thing { room.has(thing) }
+  proof filter_is(room, thing => not cast.gives_away(thing))
+  prove every thing: Thing { cast.gives_away(thing) or route.has(thing) }
+  proof permutation_distinct(room, Thing.all, thing => thing)
+  proof filter_keeps_distinct(room, thing => not cast.gives_away(thing))
   Walk { cast, route }
 }
 
