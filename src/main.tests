@@ -103,6 +103,14 @@ test "a pronoun counts when it's typed as the question shows it" with scenarios 
   })
 }
 
+test "a name that ends in a full stop doesn't get a second" with scenarios {
+  with_tool(() => {
+    printed = run_command("", input: "Tom Jr.\nSammy Davis Jr.\n\n").stdout
+    expect printed.lines().last_items(4).join("\n")
+      == "      over Sammy Davis Jr.\n\n  \"Sorry,\" said Tom Jr. \"It's the socks.\"\n"
+  })
+}
+
 test "names that spoil every rhyme are asked for again" with scenarios {
   with_tool(() => {
     spoiler = Thing.all.map(thing => thing.name).join(" ")
