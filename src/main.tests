@@ -111,6 +111,20 @@ test "a name that ends in a full stop doesn't get a second" with scenarios {
   })
 }
 
+test "wherever a name ends a sentence, its own stop stands in for the full stop" with scenarios {
+  with_tool(() => {
+    stop = each(".", "!", "?", "...", "…")
+    moves = "\n".repeat(each(0, 1, 5, 9, 30))
+    plain = run_command("--seed 1", input: "Tom Jr\nTed Sr\n{moves}").stdout
+    expected = plain
+      .replace("Jr.", "Jr")
+      .replace("Sr.", "Sr")
+      .replace("Jr", "Jr{stop}")
+      .replace("Sr", "Sr{stop}")
+    expect run_command("--seed 1", input: "Tom Jr{stop}\nTed Sr{stop}\n{moves}").stdout == expected
+  })
+}
+
 test "names that spoil every rhyme are asked for again" with scenarios {
   with_tool(() => {
     spoiler = Thing.all.map(thing => thing.name).join(" ")
