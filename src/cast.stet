@@ -89,12 +89,15 @@ pub fn Cast.fill(self, template: Str) -> Text {
     (word, after_word) = unicode.split_prefix_where(rest, unicode.is_letter)
     (gap, after_gap) = unicode.split_prefix_where(after_word, c => not unicode.is_letter(c))
     filled.add(@word_for(word, is_first: filled.is_empty()))
-    filled.add(gap)
+    filled.add(if ends_in_stop(filled) { gap.trim_prefix(".") } else { gap })
     rest = after_gap
   }
 
   filled
 }
+
+// A name such as "Tom Jr." can end a sentence by itself.
+fn ends_in_stop(text: Str) -> Bool { [".", "!", "?", "…"].any(stop => text.ends_with(stop)) }
 
 fn Cast.word_for(self, word: Str, is_first: Bool) -> Text {
   match word {
