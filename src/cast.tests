@@ -54,6 +54,12 @@ test "a name is left as it is, but for a capital at the start of a line" {
   expect cast.fill("over RELATIVE.") == "over his mother."
 }
 
+test "a name gets only the capital that its own writing would give it" {
+  expect Cast("ნინო", "").fill("WEARER") == "ნინო"
+  expect Cast("\u{1c6}emal", "").fill("WEARER") == "\u{1c5}emal"
+  expect Cast("émile", "").fill("WEARER") == "Émile"
+}
+
 test "either name gives away a word, however it's typed" {
   name = each("the cat", "Catherine", "CAT", "c\u{200b}at", "\u{ff43}\u{ff41}\u{ff54}")
   cast = each(Cast(name, "Gran"), Cast("Tom", name))
