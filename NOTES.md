@@ -36,7 +36,8 @@
   name and its pronoun together are dropped.
 - Names are kept out of the lines that have to scan. They're in the captions, the finale's last
   words and the apology.
-- A name that ends in a stop, such as "Tom Jr.", gets no full stop after it.
+- A name gets a capital at the start of a line. One that ends in a stop, such as "Tom Jr.", gets no
+  full stop after it.
 - A name contains a word whatever its case or width, and even with an accent on the last letter, so
   "Nuñez" leaves out the nun.
 - If the names contain all of the words, or all but one, they're asked for again.

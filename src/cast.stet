@@ -113,6 +113,6 @@ fn Cast.word_for(self, word: Str, is_first: Bool) -> Text {
 }
 
 fn capitalized(text: Str) -> Text {
-  first = text.first_chars(1)
-  unicode.upper(first) + text[first.size..]
+  first = text.chars.first() else return ""
+  "{unicode.title_char(first)}" + text.trim_prefix("{first}")
 }

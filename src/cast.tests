@@ -72,8 +72,9 @@ test "a word is given away even if an accent follows it" {
 }
 
 test "a word is given away if the capital at the start of a line would spell it" {
-  cast = Cast("Tom", "\u{df}oup")
-  expect cast.fill("RELATIVE") == "SSoup" and cast.gives_away(:soup)
+  cast = Cast("Tom", "\u{17f}oup")
+  expect cast.fill("RELATIVE") == "Soup" and cast.gives_away(:soup)
+  expect Cast("Tom", "\u{df}oup").gives_away(:soup)
 }
 
 test "a word that's printed in a name is given away, whatever is around it" (
