@@ -44,7 +44,13 @@ fn panic_at(charge: Size) -> Text {
   cries
 }
 
-pub fn Couplet.lines(self) -> List<Text> { [@setup, "{@run_up}... {@evasion}"] }
+pub fn Couplet.lines(self) -> List<Text> {
+  // No part of the couplet is left out.
+  claim result.size == 2 and result[0] == @setup
+  claim result[1].starts_with(@run_up) and result[1].ends_with(@evasion)
+
+  [@setup, "{@run_up}... {@evasion}"]
+}
 
 // Every couplet that a walk of any length can print is printed by this charge, so the tests, which
 // read that far, have read them all.

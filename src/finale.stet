@@ -6,7 +6,11 @@ import ./things { Thing }
 const spark_attack = "and the spark shot off sideways and went for"
 
 // The word comes out in capitals, at the end of the line, where it should have been all along.
-fn blow(attack: Str, struck: Thing) -> Text { "{attack} the {struck.name.upper_ascii()}," }
+fn blow(attack: Str, struck: Thing) -> Text {
+  claim result.starts_with(attack)
+
+  "{attack} the {struck.name.upper_ascii()},"
+}
 
 // How the line begins that comes after these things have been hit.
 fn next_attack(hit_so_far: [Thing]) -> Text {
@@ -54,6 +58,12 @@ pub fn compose(charge: [Thing]) -> Finale {
     result.verse[2 + 2 * at] == blow(mishap(charge[at - 1]).attack, charge[at])
   }
 
+  // The line begins by saying what does the hitting.
+  claim if not charge.is_empty() { result.verse[2].starts_with("and the spark") }
+  claim every at in 1..charge.size {
+    result.verse[2 + 2 * at].starts_with("and the {charge[at - 1].name}")
+  }
+
   // The couplet's first line ends on the word itself, and its second is that word's own rhyme.
   claim every at, thing in charge {
     result.verse[2 + 2 * at].ends_with(" the {thing.name.upper_ascii()},")
@@ -73,6 +83,7 @@ pub fn compose(charge: [Thing]) -> Finale {
   var verse = opening + chain_reaction(charge)
   verse.push("{next_attack(charge)} the {last_straw},")
   verse.append(aftermath)
+  prove every thing: Thing { mishap(thing).attack.starts_with("and the {thing.name}") }
   Finale { verse, landing, apology }
 }
 

@@ -18,6 +18,7 @@ Options is cli.Cli { seed as "--seed N" }
 
 const controls = `Press Enter to take a step, or type "reach" to put out a finger.`
 const steps_between_reminders = 4
+const taking_aim = "WEARER takes aim at RELATIVE's nose."
 
 type Command = step | reach | quit
 
@@ -102,16 +103,17 @@ fn take_step(edit walk: Walk) {
 }
 
 fn discharge(walk: Walk) {
-  // What it prints ends with every line of the finale for this charge, and then the apology.
+  // It prints the aim, the spark if there's a charge, the whole finale once, and the apology.
   spec ending = finale.compose(walk.charge)
-  claim io.printed() is some(out)
-    and out.ends_with(
-      indented(filled(walk.cast, ending.verse + ["    {ending.landing}."]))
-        + indented(filled(walk.cast, [ending.apology]))
-    )
+  spec spark = indented(["{"Z".repeat(walk.charge.size)}AP!"])
+  claim io.printed()
+    == indented(filled(walk.cast, [taking_aim]))
+      + (if walk.charge.is_empty() { [] } else { spark })
+      + indented(filled(walk.cast, ending.verse + ["    {ending.landing}."]))
+      + indented(filled(walk.cast, [ending.apology]))
 
   Finale { verse, landing, apology } = finale.compose(walk.charge)
-  recite(walk.cast, ["WEARER takes aim at RELATIVE's nose."])
+  recite(walk.cast, [taking_aim])
   if not walk.charge.is_empty() { show(["{"Z".repeat(walk.charge.size)}AP!"]) }
   recite(walk.cast, verse + ["    {landing}."])
   recite(walk.cast, [apology])
