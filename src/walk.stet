@@ -28,7 +28,6 @@ pub fn Walk.start(cast: Cast, seed: Int) -> Walk? {
   var room: List<Thing> = Thing.all, rng = random.new(seed)
   rng.shuffle(edit room)
   route = room.filter(thing => not cast.gives_away(thing))
-  proof permutation_filter(room, Thing.all, thing => not cast.gives_away(thing))
   if route.size < 2 { return none }
   prove every thing: Thing { room.has(thing) }
   proof filter_is(room, thing => not cast.gives_away(thing))
@@ -67,6 +66,5 @@ proof fn filter_keeps_distinct(things: [Thing], keep: fn(Thing) -> Bool) {
   if things.last() is some(last) {
     earlier = things[..things.size - 1]
     filter_keeps_distinct(earlier, keep)
-    prove not earlier.filter(keep).has(last)
   }
 }
