@@ -6,6 +6,14 @@
   it was dodged.
 - What if a name is one of the words, as with a relative called "the vicar"? For now the name is
   kept, and that word is left out of the walk, so that nothing is given away.
+- Does a name that only looks like a word give it away? For now "Cátia" and "Núñez", which have an
+  accent inside the word, don't, and nor does "cat" with a Cyrillic a. Leaving those words out too
+  would keep the secret better, and make the room a word smaller.
+- Should a pronoun be understood in other forms? For now "Ada (she/her)", "Ada, her" and "Ada, xe"
+  are all name, and the wearer is "they", as is "Aunty Jo", whose title isn't listed below. A
+  relative typed as "Aunt Maud, she" is printed that way. The program could ask again instead.
+- Should a very long walk keep building? For now the hair and the ending stop growing at the 17th
+  step, and only the chain gets longer. From the 36th, the crackles overrun 80 columns.
 
 ## Rules that must always hold
 1. I never see a dodged word before the spark, not even inside a longer word or a name.

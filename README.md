@@ -24,8 +24,8 @@ have a pronoun, as in `Ada, she` or `Tom, he`. Then:
 | `reach` or `r` | put out a finger, and let them all go |
 | `quit` or `q` | leave with nothing said |
 
-The lines tighten after four steps and again after eight. The disaster is of a new order after four,
-eight and sixteen. Each run takes a different route, unless you give it a seed:
+The lines tighten at the fifth step and again at the ninth. The disaster is of a new order at the
+fifth, the ninth and the seventeenth. Each run takes a different route, unless you give it a seed:
 
     printf 'Ada, she\nUncle Ted\n\n\nreach\n' | tmp/main --seed 3
 
@@ -41,14 +41,14 @@ Proved, for every walk:
 - The finale has a couplet for each word in the charge, in that order. The first line ends on the
   word, and the second is the one written for that word. The spark hits the first word, and each of
   the others is hit by the one before.
-- Every line of the finale is printed, and then the apology.
+- Every line of the finale is printed once, and then the apology.
 - A longer walk has a longer finale.
 - A word that was found in either name is never withheld. Finding it there is only tested.
 - No input makes the program panic. That doesn't cover running out of memory.
 
-The proofs stop at the wording: what a word's couplet says at each step, and how the names and
-pronouns go into it. It's proved that no new couplet appears after the 40th step, so the tests,
-which read that far, read them all.
+The proofs stop at the wording: what each line says, in the walk and in the finale, and how the
+names and pronouns go into it. It's proved that no new couplet appears after the 40th step, so the
+tests, which read that far, read them all.
 
 Only tested:
 - No dodged word is printed before the spark, even inside a longer word. The tests read every
@@ -62,7 +62,9 @@ Only tested:
 - The verse suits "she" and "they" as well as "he". The test looks for a leftover "his" or the like,
   and for a verb that ends in s in the same sentence as "they".
 - All that a game prints matches a plain model, for generated moves and for walks of up to 70 steps.
-- A seed repeats a route, and runs with no seed take different ones.
+- Moves, pronouns and titles are understood in either case, and with punctuation round them.
+- A seed repeats a route whoever is named, less any words in the names. Runs with no seed take
+  different ones.
 
 The tests hear by the hand-made lists in test/words/. A word that isn't listed fails to scan, but a
 rhyme that isn't listed goes unheard in an evasion. A weak word such as "of" can't take the beat
