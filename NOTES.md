@@ -35,7 +35,8 @@
 - The end of the input counts as reaching out. If it comes before both names, the program just ends.
 - Reaching out before any step gives a short verse and an apology, but no spark.
 - Only the first word of a move counts. `step` and `s` also step, and `finger`, `touch` and `zap`
-  also reach. Anything else brings back the controls, and is never repeated, since it may be a guess.
+  also reach. Anything else brings back the controls, and is never repeated, since it may be a
+  guess.
 - A pronoun is he, she or they, after the name's last comma, and "she/her" will do for "she".
 - A wearer with no pronoun is "they", unless the name begins with one of these titles. He: Mr, Sir,
   Lord, Uncle, Dad, Father, Grandpa, Grandad. She: Mrs, Ms, Miss, Lady, Aunt, Auntie, Mum, Mom,
