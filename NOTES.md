@@ -1,19 +1,9 @@
 # Notes
 
 ## Open questions
-- The spec sets no longest walk, but a room holds only so much. Should a walk end when every word
-  has been dodged? For now it goes round the room again, and the finale uses a word as many times as
-  it was dodged.
-- What if a name is one of the words, as with a relative called "the vicar"? For now the name is
-  kept, and that word is left out of the walk, so that nothing is given away.
-- Does a name that only looks like a word give it away? For now "Cátia" and "Núñez", which have an
-  accent inside the word, don't, and nor does "cat" with a Cyrillic a. Leaving those words out too
-  would keep the secret better, and make the room a word smaller.
 - Should a pronoun be understood in other forms? For now "Ada (she/her)", "Ada, her" and "Ada, xe"
   are all name, and the wearer is "they", as is "Aunty Jo", whose title isn't listed below. A
   relative typed as "Aunt Maud, she" is printed that way. The program could ask again instead.
-- Should a very long walk keep building? For now the hair and the ending stop growing at the 17th
-  step, and only the chain gets longer. From the 36th, the crackles overrun 80 columns.
 
 ## Rules that must always hold
 1. I never see a dodged word before the spark, not even inside a longer word or a name.
@@ -29,8 +19,10 @@
 9. The verse is good grammar whichever pronoun I give.
 
 ## Other rules that a player would notice
-- The room holds 32 words. None is dodged twice until all have been, and each lap takes the same
-  route.
+- The room holds 32 words. None is dodged twice until all have been. Then the walk goes round again
+  by the same route, and the finale uses a word as many times as it was dodged.
+- From the 17th step the hair and the ending stay as they are, and only the chain grows. A long row
+  of crackles is left to the terminal to wrap.
 - A seed gives the same route whoever is named, less any words that are in the names.
 - The end of the input counts as reaching out. If it comes before both names, the program just ends.
 - Reaching out before any step gives a short verse and an apology, but no spark.

@@ -29,6 +29,9 @@ fifth, the ninth and the seventeenth. Each run takes a different route, unless y
 
     printf 'Ada, she\nUncle Ted\n\n\nreach\n' | tmp/main --seed 3
 
+A word that's in a name is left out of the walk, so Catherine never meets the cat. A name that only
+looks like a word doesn't count, such as "Cátia", or "cat" with a Cyrillic a.
+
 ## What's proved, and what's tested
 
 Proved, for every walk:
