@@ -1,6 +1,6 @@
 // These tests run the real main on a simulated machine.
 import server/scenarios { CommandResult, becomes_true, run_command, start_command }
-import ./cast { Pronoun }
+import ./cast { Cast, Pronoun }
 import ./model { Move }
 import ./prosody { verse_faults }
 import ./things { Thing }
@@ -198,10 +198,16 @@ test "what was dodged is kept secret, and then all comes out in order, whoever i
   })
 }
 
-fn expect_model(seed: Int, pronoun: Pronoun, moves: [Move]) {
-  typed = "Ada, {pronoun.name}\nUncle Ted\n" + moves.map(move => move.typed()).join("")
+// Typing these two answers has to give the game about this cast, to the letter.
+fn expect_game(answers: Str, cast: Cast, seed: Int = 3, moves: [Move] = [:step, :reach]) {
+  typed = "{answers}\n" + moves.map(move => move.typed()).join("")
   played = run_command("--seed {seed}", input: typed)
-  expect played == CommandResult { exit_code: 0, stdout: model.transcript(seed, pronoun, moves) }
+  expect played == CommandResult { exit_code: 0, stdout: model.transcript(seed, cast, moves) }
+}
+
+fn expect_model(seed: Int, pronoun: Pronoun, moves: [Move]) {
+  cast = Cast { wearer: "Ada", pronoun, relative: "Uncle Ted" }
+  expect_game("Ada, {pronoun.name}\nUncle Ted", cast, seed, moves)
 }
 
 test "any moves print just what a plain model does" (seed: Int, pronoun: Pronoun, moves: List<Move>)

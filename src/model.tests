@@ -1,5 +1,5 @@
-// A plain version of a game between Ada and Uncle Ted, to compare with all that main prints. It
-// takes the route, the verse and the pictures from the program, since those have their own checks.
+// A plain version of a game, to compare with all that main prints. It takes the route, the verse
+// and the pictures from the program, since those have their own checks.
 import ./cast { Cast, Pronoun }
 import ./couplets
 import ./finale
@@ -35,29 +35,26 @@ table forms(pronoun: Pronoun) -> List<Text> {
   :they => ["they", "They", "them", "their", "Their"]
 }
 
-fn filled(line: Str, pronoun: Pronoun) -> Text {
+fn filled(line: Str, cast: Cast) -> Text {
   var done = "", word = ""
   for letter in "{line} ".chars {
     if letter is 'a'..='z' | 'A'..='Z' {
       word.push_char(letter)
     } else {
-      done.add(if forms(:he).find(word) is some(at) { forms(pronoun)[at] } else { word })
+      done.add(if forms(:he).find(word) is some(at) { forms(cast.pronoun)[at] } else { word })
       done.push_char(letter)
       word.clear()
     }
   }
 
-  done.trim_suffix(" ").replace("WEARER", "Ada").replace("RELATIVE", "Uncle Ted")
+  done.trim_suffix(" ").replace("WEARER", cast.wearer).replace("RELATIVE", cast.relative)
 }
 
 fn indented(lines: [Text]) -> Text { lines.map(line => "  {line}\n").join("") + "\n" }
 
-fn stanza(lines: [Text], pronoun: Pronoun) -> Text {
-  indented(lines.map(line => filled(line, pronoun)))
-}
+fn stanza(lines: [Text], cast: Cast) -> Text { indented(lines.map(line => filled(line, cast))) }
 
-pub fn transcript(seed: Int, pronoun: Pronoun, moves: [Move]) -> Text {
-  cast = Cast { wearer: "Ada", pronoun, relative: "Uncle Ted" }
+pub fn transcript(seed: Int, cast: Cast, moves: [Move]) -> Text {
   var walk = Walk.start(cast, seed) else panic("the names leave nothing to dodge")
   var dodged = List<Thing>(), page = greeting + indented(scene.picture(cast, 0)) + reminder
   for move in moves {
@@ -66,7 +63,7 @@ pub fn transcript(seed: Int, pronoun: Pronoun, moves: [Move]) -> Text {
         thing = walk.step()
         dodged.push(thing)
         couplet = couplets.dodging(thing, dodged.size)
-        page += stanza([couplet.setup, "{couplet.run_up}... {couplet.evasion}"], pronoun)
+        page += stanza([couplet.setup, "{couplet.run_up}... {couplet.evasion}"], cast)
         page += indented(scene.picture(cast, dodged.size))
         if dodged.size % 4 == 0 { page += reminder }
       }
@@ -76,10 +73,8 @@ pub fn transcript(seed: Int, pronoun: Pronoun, moves: [Move]) -> Text {
     }
   }
 
-  page += "  Ada takes aim at Uncle Ted's nose.\n\n"
+  page += "  {cast.wearer} takes aim at {cast.relative}'s nose.\n\n"
   if dodged.size > 0 { page += "  " + "Z".repeat(dodged.size) + "AP!\n\n" }
   ending = finale.compose(dodged)
-  page
-    + stanza(ending.verse + ["    {ending.landing}."], pronoun)
-    + stanza([ending.apology], pronoun)
+  page + stanza(ending.verse + ["    {ending.landing}."], cast) + stanza([ending.apology], cast)
 }
