@@ -103,6 +103,12 @@ test "a pronoun counts when it's typed as the question shows it" with scenarios 
   })
 }
 
+test "the relative can have a pronoun too" with scenarios {
+  with_tool(() => {
+    expect_game("Ada, she\nGran, she", Cast { wearer: "Ada", pronoun: :she, relative: "Gran" })
+  })
+}
+
 test "a name that ends in a full stop doesn't get a second" with scenarios {
   with_tool(() => {
     printed = run_command("", input: "Tom Jr.\nSammy Davis Jr.\n\n").stdout
