@@ -11,12 +11,17 @@ test split_pronoun {
   ", she"          => (", she", :they)
 }
 
+// Whether the answer gives this name to either person, and this pronoun to the wearer alone.
+fn reads_as(answer: Str, name: Str, pronoun: Pronoun) -> Bool {
+  Cast(answer, "Gran") == Cast { wearer: name, pronoun, relative: "Gran" }
+    and Cast("Sam", answer) == Cast { wearer: "Sam", pronoun: :they, relative: name }
+}
+
 test "a pronoun means the same however it's punctuated, and is never part of the name" {
   pronoun = each(Pronoun.all)
   name = each("Ada", "Uncle Jo", "'Arry", `"Big" Al`, "Smith, Jr.")
   given = pronoun.name + each("", "/{pronoun.object}", " / {pronoun.object}")
-  expected = Cast { wearer: name, pronoun, relative: "Gran" }
-  expect spellings(given).filter(typed => Cast("{name}, {typed}", "Gran") != expected) == []
+  expect spellings(given).filter(typed => not reads_as("{name}, {typed}", name, pronoun)) == []
 }
 
 test "quotes round a name and its pronoun are part of neither" {
@@ -24,13 +29,21 @@ test "quotes round a name and its pronoun are part of neither" {
   name = each("Ada", "Ada O'Neil", "Smith, Jr.")
   (open, close) = each((`"`, `"`), ("'", "'"), ("“", "”"), ("‘", "’"))
   closing = each(close, ".{close}", "{close}.")
-  expect Cast("{open}{name}, {pronoun.name}{closing}", "Gran")
-    == Cast { wearer: name, pronoun, relative: "Gran" }
+  expect reads_as("{open}{name}, {pronoun.name}{closing}", name, pronoun)
 }
 
 test "what only begins like a pronoun stays in the name" {
   name = each("Ada, Sheriff", "Adam, He-Man", "Ayesha, she who must be obeyed", `"Ada, Jr."`)
-  expect Cast(name, "Gran") == Cast { wearer: name, pronoun: :they, relative: "Gran" }
+  expect reads_as(name, name, :they)
+}
+
+test "an answer names either person alike, and the relative's changes nothing else" (
+  start: Text,
+  pronoun: Pronoun,
+) {
+  answer = "Jo{start}" + each("", ", {pronoun.name}")
+  expect Cast("Sam", answer)
+    == Cast { wearer: "Sam", pronoun: :they, relative: Cast(answer, "").wearer }
 }
 
 test "a blank answer gets the usual person" {
