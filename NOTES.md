@@ -2,8 +2,8 @@
 
 ## Open questions
 - Should a pronoun be understood in other forms? For now "Ada (she/her)", "Ada, her" and "Ada, xe"
-  are all name, and the wearer is "they", as is "Aunty Jo", whose title isn't listed below. A
-  relative typed as "Aunt Maud, she" is printed that way. The program could ask again instead.
+  are all name, and the wearer is "they", as is "Aunty Jo", whose title isn't listed below.
+  The program could ask again instead.
 
 ## Rules that must always hold
 1. I never see a dodged word before the spark, not even inside a longer word or a name.
@@ -30,6 +30,8 @@
   also reach. Anything else brings back the controls, and is never repeated, since it may be a
   guess.
 - A pronoun is he, she or they, after the name's last comma, and "she/her" will do for "she".
+- Both answers are read in the same way. The relative's pronoun is taken off, and changes nothing
+  else.
 - A wearer with no pronoun is "they", unless the name begins with one of these titles. He: Mr, Sir,
   Lord, Uncle, Dad, Father, Grandpa, Grandad. She: Mrs, Ms, Miss, Lady, Aunt, Auntie, Mum, Mom,
   Mother, Gran, Granny, Grandma.

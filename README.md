@@ -15,7 +15,7 @@ rhyme, until they all discharge at once.
     stet build
     tmp/main
 
-Name the sock wearer and a relative, or leave them blank for Nigel and Aunt Maud. The wearer can
+Name the sock wearer and a relative, or leave them blank for Nigel and Aunt Maud. Either can
 have a pronoun, as in `Ada, she` or `Tom, he`. Then:
 
 | Type | To |

@@ -15,10 +15,11 @@ pub data Cast { wearer: Text, pronoun: Pronoun, relative: Text }
 const usual_wearer = "Nigel, he"
 const usual_relative = "Aunt Maud"
 
-// Takes the two answers as they were typed. The wearer's may end with a pronoun, as in "Ada, she".
+// Takes the two answers as they were typed. Either may end with a pronoun, as in "Ada, she".
 pub fn Cast.new(wearer_answer: Str, relative_answer: Str) -> Cast {
   (wearer, pronoun) = split_pronoun(tidy(wearer_answer) else usual_wearer)
-  Cast { wearer, pronoun, relative: tidy(relative_answer) else usual_relative }
+  (relative, _) = split_pronoun(tidy(relative_answer) else usual_relative)
+  Cast { wearer, pronoun, relative }
 }
 
 // Returns none if the answer is blank.
