@@ -109,6 +109,20 @@ test "the relative can have a pronoun too" with scenarios {
   })
 }
 
+test "a pronoun can be in brackets, and him, her or them will do" with scenarios {
+  with_tool(() => {
+    (answers, wearer, pronoun, relative, steps) = each(
+      ("Ada (she/her)\nUncle Ted (He/Him)", "Ada", Pronoun.she, "Uncle Ted", 1),
+      ("Tom, him\nTed (retired)", "Tom", Pronoun.he, "Ted (retired)", 1),
+      ("Smith, Jo (her)\nSmith, Al", "Smith, Jo", Pronoun.she, "Smith, Al", 0),
+      ("Daddy (them)\nAda, xe", "Daddy", Pronoun.they, "Ada, xe", 0),
+    )
+
+    moves = List.filled(steps, Move.step) + [:reach]
+    expect_game(answers, Cast { wearer, pronoun, relative }, moves: moves)
+  })
+}
+
 test "a name that ends in a full stop doesn't get a second" with scenarios {
   with_tool(() => {
     printed = run_command("", input: "Tom Jr.\nSammy Davis Jr.\n\n").stdout
