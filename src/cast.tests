@@ -17,23 +17,78 @@ fn reads_as(answer: Str, name: Str, pronoun: Pronoun) -> Bool {
     and Cast("Sam", answer) == Cast { wearer: "Sam", pronoun: :they, relative: name }
 }
 
-test "a pronoun means the same however it's punctuated, and is never part of the name" {
+table words_for(pronoun: Pronoun) -> List<Text> {
+  :he   => ["he", "him", "he/him", "he / him", "him/his", "he/they"]
+  :she  => ["she", "her", "she/her", "she / her", "her/hers", "she/they"]
+  :they => ["they", "them", "they/them", "they / them", "them/theirs", "they/he"]
+}
+
+// The ways to end an answer with these words.
+fn endings_with(words: Str) -> List<Text> {
+  spellings(words).flat_map(typed => [", {typed}", ",{typed}", " ({typed})", "({typed})"])
+    + spellings("({words})").flat_map(typed => [" {typed}", ", {typed}"])
+}
+
+test "a pronoun means the same however it's given, and is never part of the name" {
   pronoun = each(Pronoun.all)
-  name = each("Ada", "Uncle Jo", "'Arry", `"Big" Al`, "Smith, Jr.")
-  given = pronoun.name + each("", "/{pronoun.object}", " / {pronoun.object}")
-  expect spellings(given).filter(typed => not reads_as("{name}, {typed}", name, pronoun)) == []
+  name = each("Ada", "Uncle Jo", "'Arry", `"Big" Al`, "Smith, Jr.", "Ted (retired)")
+  endings = endings_with(each(words_for(pronoun)))
+  expect endings.filter(ending => not reads_as(name + ending, name, pronoun)) == []
+}
+
+test "whatever the name, a pronoun after it is taken off and leaves it whole" (
+  middle: Text,
+  pronoun: Pronoun,
+) {
+  name = "J{middle}o"
+  words = each(words_for(pronoun))
+  answer = each("{name}, {words}", "{name} ({words})")
+  expect reads_as(answer, tidy(name) else panic("the name is blank"), pronoun)
 }
 
 test "quotes round a name and its pronoun are part of neither" {
   pronoun = each(Pronoun.all)
   name = each("Ada", "Ada O'Neil", "Smith, Jr.")
+  ending = each(", {pronoun.name}", " ({pronoun.name})")
   (open, close) = each((`"`, `"`), ("'", "'"), ("“", "”"), ("‘", "’"))
   closing = each(close, ".{close}", "{close}.")
-  expect reads_as("{open}{name}, {pronoun.name}{closing}", name, pronoun)
+  expect reads_as("{open}{name}{ending}{closing}", name, pronoun)
+}
+
+test "one pronoun at most is taken off" {
+  name = each("Ada, he", "Ada (he)", "He", "Him")
+  expect reads_as(name + each(", she", " (she)"), name, :she)
+}
+
+test "all that follows a slash goes with the pronoun before it" {
+  answer = each("Ada, she/(they)", "Ada, she/her (mostly)", "Ada (she/her, mostly)")
+  expect reads_as(answer, "Ada", :she)
 }
 
 test "what only begins like a pronoun stays in the name" {
   name = each("Ada, Sheriff", "Adam, He-Man", "Ayesha, she who must be obeyed", `"Ada, Jr."`)
+  expect reads_as(name, name, :they)
+}
+
+test "any other answer is all name" {
+  name = each(
+    "Smith, Jo",
+    "Ted (retired)",
+    "Ada she",
+    "She",
+    "Ada, xe",
+    "Ada (xe/her)",
+    "Ada (hers)",
+    "Ada (Hermione)",
+    "Ada ()",
+    "Ada [she]",
+    "Ada (she",
+    "Ada she)",
+    "Ada (she/her) Smith",
+    "Ada (she/her) Smith :)",
+    "Ada (she/her) (retired)",
+  )
+
   expect reads_as(name, name, :they)
 }
 
