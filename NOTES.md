@@ -1,9 +1,8 @@
 # Notes
 
 ## Open questions
-- Should a pronoun be understood in other forms? For now "Ada (she/her)", "Ada, her" and "Ada, xe"
-  are all name, and the wearer is "they", as is "Aunty Jo", whose title isn't listed below.
-  The program could ask again instead.
+- Should "Ada (she, her)" be understood? For now its pronoun is what follows the last comma, so the
+  name is "Ada (she".
 
 ## Rules that must always hold
 1. I never see a dodged word before the spark, not even inside a longer word or a name.
@@ -17,6 +16,8 @@
 8. Every couplet swerves into something that doesn't rhyme with its word. As I go on, the evasions
    never calm down and the hair never falls.
 9. The verse is good grammar whichever pronoun I give.
+10. A pronoun that I give after the last comma, or in round brackets at the end, is never printed as
+    part of a name.
 
 ## Other rules that a player would notice
 - The room holds 32 words. None is dodged twice until all have been. Then the walk goes round again
@@ -29,7 +30,8 @@
 - Only the first word of a move counts. `step` and `s` also step, and `finger`, `touch` and `zap`
   also reach. Anything else brings back the controls, and is never repeated, since it may be a
   guess.
-- A pronoun is he, she or they, after the name's last comma, and "she/her" will do for "she".
+- One pronoun at most is taken off, so "Ada, he (she)" is "she", and is called "Ada, he". All that
+  follows a slash goes with the pronoun before it, so "Ada, she/her (they)" is Ada, and "she".
 - Both answers are read in the same way. The relative's pronoun is taken off, and changes nothing
   else.
 - A wearer with no pronoun is "they", unless the name begins with one of these titles. He: Mr, Sir,

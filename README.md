@@ -15,8 +15,10 @@ rhyme, until they all discharge at once.
     stet build
     tmp/main
 
-Name the sock wearer and a relative, or leave them blank for Nigel and Aunt Maud. Either can
-have a pronoun, as in `Ada, she` or `Tom, he`. Then:
+Name the sock wearer and a relative, or leave them blank for Nigel and Aunt Maud. Either can end
+with a pronoun, after its last comma or in round brackets, as in `Ada, she` or `Smith, Jo (she/her)`.
+The pronouns are he, she and they, and him, her and them will do too. Any other answer is all name,
+such as `Smith, Jo`, `Ted (retired)`, `Ada she` or `Ada, xe`. Then:
 
 | Type | To |
 |-|-|

@@ -29,26 +29,42 @@ fn tidy(answer: Str) -> Text? {
 }
 
 fn split_pronoun(answer: Str) -> (Text, Pronoun) {
-  if typed.without_closing_marks(answer).cut_last(',') is (before_comma, some(ending)) {
-    name = unquoted(before_comma, answer.trim_prefix("{before_comma},")).trim()
-
-    // "she/her" will do for "she".
-    (subject, _) = ending.cut('/')
-    if Pronoun.from_name(typed.bare(subject)) is some(pronoun) and not name.is_empty() {
-      return (name, pronoun)
-    }
+  if (cut_at_comma(answer) else cut_at_brackets(answer)) is some((name, pronoun)) {
+    if not name.is_empty() { return (name, pronoun) }
   }
 
   (answer, pronoun_by_title(answer))
+}
+
+// Reads "Ada, she".
+fn cut_at_comma(answer: Str) -> (Text, Pronoun)? {
+  (name, some(ending)) = typed.without_closing_marks(answer).cut_last(',') else return none
+  (unquoted(name, answer.trim_prefix("{name},")).trim(), try parse_pronoun(ending))
+}
+
+// Reads "Ada (she)".
+fn cut_at_brackets(answer: Str) -> (Text, Pronoun)? {
+  (before, some(inside)) = typed.without_closing_marks(answer).cut_last('(') else return none
+  closing = answer.trim_prefix("{before}({inside}")
+  if inside.has(')') or not closing.has(')') { return none }
+
+  (name, opening) = typed.split_opening_marks(before)
+  (unquoted(name, opening + inside + closing).trim(), try parse_pronoun(inside))
+}
+
+// "her" and "she/her" will do for "she".
+fn parse_pronoun(words: Str) -> Pronoun? {
+  word = typed.bare(words.cut('/').0)
+  Pronoun.all.first_where(pronoun => word == pronoun.name or word == pronoun.object)
 }
 
 const quotes: List<(Text, Text)> = [(`"`, `"`), ("'", "'"), ("“", "”"), ("‘", "’")]
 
 // The question shows "Ada, she" in quotes. One that closes after the pronoun isn't part of the
 // name.
-fn unquoted(name: Str, after_comma: Str) -> Text {
+fn unquoted(name: Str, ending: Str) -> Text {
   for (open, close) in quotes {
-    is_closed_later = after_comma.contains(close) and not after_comma.trim().starts_with(open)
+    is_closed_later = ending.contains(close) and not ending.trim().starts_with(open)
     if is_closed_later and name.strip_prefix(open) is some(inside) { return inside }
   }
 
