@@ -123,6 +123,13 @@ test "a pronoun can be in brackets, and him, her or them will do" with scenarios
   })
 }
 
+test "a pronoun with no name goes to the usual person" with scenarios {
+  with_tool(() => {
+    (answers, pronoun) = each((", he\n", Pronoun.he), (", she\n(they)", Pronoun.she))
+    expect_game(answers, Cast { wearer: "Nigel", pronoun, relative: "Aunt Maud" })
+  })
+}
+
 test "a name that ends in a full stop doesn't get a second" with scenarios {
   with_tool(() => {
     printed = run_command("", input: "Tom Jr.\nSammy Davis Jr.\n\n").stdout
