@@ -8,7 +8,6 @@ test split_pronoun {
   "Mrs. Pym"       => ("Mrs. Pym", :she)
   "uncle Ted"      => ("uncle Ted", :he)
   "Smith, Jr."     => ("Smith, Jr.", :they)
-  ", she"          => (", she", :they)
 }
 
 // Whether the answer gives this name to either person, and this pronoun to the wearer alone.
@@ -103,6 +102,20 @@ test "an answer names either person alike, and the relative's changes nothing el
 
 test "a blank answer gets the usual person" {
   expect Cast("", " \t") == Cast { wearer: "Nigel", pronoun: :he, relative: "Aunt Maud" }
+}
+
+test "a pronoun with no name gets the usual name, however it's given" {
+  pronoun = each(Pronoun.all)
+  words = each(words_for(pronoun))
+  answers = endings_with(words) + [`", ` + words + `"`, "“ ({words})”"]
+  expected = Cast { wearer: "Nigel", pronoun, relative: "Aunt Maud" }
+  expect answers.filter(answer => Cast(answer, answer) != expected) == []
+}
+
+test "nobody is left without a name" (start: Text) {
+  answer = start + each("", ", she", "(he)")
+  cast = Cast(answer, answer)
+  expect not cast.wearer.is_blank() and not cast.relative.is_blank()
 }
 
 test "a name can't control the terminal" {
