@@ -34,6 +34,8 @@
   follows a slash goes with the pronoun before it, so "Ada, she/her (they)" is Ada, and "she".
 - Both answers are read in the same way. The relative's pronoun is taken off, and changes nothing
   else.
+- If no name is left, the wearer is Nigel, who is "he" unless another pronoun was given, and the
+  relative is Aunt Maud.
 - A wearer with no pronoun is "they", unless the name begins with one of these titles. He: Mr, Sir,
   Lord, Uncle, Dad, Father, Grandpa, Grandad. She: Mrs, Ms, Miss, Lady, Aunt, Auntie, Mum, Mom,
   Mother, Gran, Granny, Grandma.

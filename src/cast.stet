@@ -12,28 +12,28 @@ pub table Pronoun | object: Str | possessive: Str {
 
 pub data Cast { wearer: Text, pronoun: Pronoun, relative: Text }
 
-const usual_wearer = "Nigel, he"
+const usual_wearer = "Nigel"
 const usual_relative = "Aunt Maud"
 
 // Takes the two answers as they were typed. Either may end with a pronoun, as in "Ada, she".
 pub fn Cast.new(wearer_answer: Str, relative_answer: Str) -> Cast {
-  (wearer, pronoun) = split_pronoun(tidy(wearer_answer) else usual_wearer)
-  (relative, _) = split_pronoun(tidy(relative_answer) else usual_relative)
-  Cast { wearer, pronoun, relative }
-}
-
-// Returns none if the answer is blank.
-fn tidy(answer: Str) -> Text? {
-  name = printf.replace_control_chars(unicode.words(answer).join(" "))
-  if name.is_empty() { none } else { name }
-}
-
-fn split_pronoun(answer: Str) -> (Text, Pronoun) {
-  if (cut_at_comma(answer) else cut_at_brackets(answer)) is some((name, pronoun)) {
-    if not name.is_empty() { return (name, pronoun) }
+  (wearer, given) = split_pronoun(tidy(wearer_answer))
+  (relative, _) = split_pronoun(tidy(relative_answer))
+  Cast {
+    wearer: if wearer.is_empty() { usual_wearer } else { wearer },
+    pronoun: given else if wearer.is_empty() { :he } else { pronoun_by_title(wearer) },
+    relative: if relative.is_empty() { usual_relative } else { relative },
   }
+}
 
-  (answer, pronoun_by_title(answer))
+fn tidy(answer: Str) -> Text {
+  printf.replace_control_chars(unicode.words(answer).join(" "))
+}
+
+// Takes off one pronoun at most. The name is what's left, which may be nothing.
+fn split_pronoun(answer: Str) -> (Text, Pronoun?) {
+  (name, pronoun) = (cut_at_comma(answer) else cut_at_brackets(answer)) else return (answer, none)
+  (name, pronoun)
 }
 
 // Reads "Ada, she".

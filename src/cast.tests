@@ -1,6 +1,11 @@
 import ./typing { spellings }
 
-test split_pronoun {
+fn wearer_from(answer: Str) -> (Text, Pronoun) {
+  cast = Cast(answer, "")
+  (cast.wearer, cast.pronoun)
+}
+
+test wearer_from {
   "Ada, she"       => ("Ada", :she)
   "Tom ,He/him"    => ("Tom", :he)
   "Uncle Jo, they" => ("Uncle Jo", :they)
@@ -42,7 +47,7 @@ test "whatever the name, a pronoun after it is taken off and leaves it whole" (
   name = "J{middle}o"
   words = each(words_for(pronoun))
   answer = each("{name}, {words}", "{name} ({words})")
-  expect reads_as(answer, tidy(name) else panic("the name is blank"), pronoun)
+  expect reads_as(answer, tidy(name), pronoun)
 }
 
 test "quotes round a name and its pronoun are part of neither" {
