@@ -130,6 +130,16 @@ test "a pronoun with no name goes to the usual person" with scenarios {
   })
 }
 
+test "Aunty is she, and Granddad is he" with scenarios {
+  with_tool(() => {
+    aunty = Cast { wearer: "Aunty Jo", pronoun: :she, relative: "Gran" }
+    expect_game("Aunty Jo\n\"Gran, she\"", aunty)
+
+    granddad = Cast { wearer: "Granddad", pronoun: :he, relative: "Ada she" }
+    expect_game("Granddad\nAda she", granddad, moves: [:reach])
+  })
+}
+
 test "a name that ends in a full stop doesn't get a second" with scenarios {
   with_tool(() => {
     printed = run_command("", input: "Tom Jr.\nSammy Davis Jr.\n\n").stdout
