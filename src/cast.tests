@@ -187,14 +187,19 @@ test pronoun_by_title {
   "Grandadson"   => :they
 }
 
-test "every title means the same however it's punctuated" {
+test "every title means the same however it's punctuated, and a pronoun outranks it" {
   (pronoun, titles) = each(
-    (Pronoun.he, "Mr Sir Lord Uncle Dad Father Grandpa Grandad"),
-    (Pronoun.she, "Mrs Ms Miss Lady Aunt Auntie Mum Mom Mother Gran Granny Grandma"),
+    (Pronoun.he, "Mr Sir Lord Uncle Dad Daddy Father Grandpa Grandad Granddad"),
+    (Pronoun.she, "Mrs Ms Miss Lady Aunt Auntie Aunty"),
+    (Pronoun.she, "Mum Mummy Mom Mother Gran Granny Grannie Grandma Nana"),
   )
 
   for title in titles.words() {
     names = spellings(title).flat_map(typed => [typed, "{typed} Pym"]) + ["{title}.Pym"]
     expect names.filter(name => Cast(name, "").pronoun != pronoun) == []
+    for given in Pronoun.all {
+      expect reads_as("{title} Pym, {given.name}", "{title} Pym", given)
+      expect reads_as("{title} ({given.object})", title, given)
+    }
   }
 }
