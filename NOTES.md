@@ -37,8 +37,8 @@
 - If no name is left, the wearer is Nigel, who is "he" unless another pronoun was given, and the
   relative is Aunt Maud.
 - A wearer with no pronoun is "they", unless the name begins with one of these titles. He: Mr, Sir,
-  Lord, Uncle, Dad, Father, Grandpa, Grandad. She: Mrs, Ms, Miss, Lady, Aunt, Auntie, Mum, Mom,
-  Mother, Gran, Granny, Grandma.
+  Lord, Uncle, Dad, Daddy, Father, Grandpa, Grandad, Granddad. She: Mrs, Ms, Miss, Lady, Aunt,
+  Auntie, Aunty, Mum, Mummy, Mom, Mother, Gran, Granny, Grannie, Grandma, Nana.
 - A move, a pronoun or a title counts in any case, and with any punctuation round it. Quotes round a
   name and its pronoun together are dropped.
 - Names are kept out of the lines that have to scan. They're in the captions, the finale's last

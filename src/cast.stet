@@ -75,9 +75,10 @@ fn pronoun_by_title(name: Str) -> Pronoun {
   // A full stop ends a title even with no space after it, as in "Mrs.Pym".
   title = typed.first_word(name.cut('.').0) else return :they
   match title {
-    "mr" | "sir" | "lord" | "uncle" | "dad" | "father" | "grandpa" | "grandad" => :he
-    "mrs" | "ms" | "miss" | "lady" | "aunt" | "auntie" | "mum" | "mom" | "mother" => :she
-    "gran" | "granny" | "grandma" => :she
+    "mr" | "sir" | "lord" | "uncle" | "dad" | "daddy" | "father" => :he
+    "grandpa" | "grandad" | "granddad" => :he
+    "mrs" | "ms" | "miss" | "lady" | "aunt" | "auntie" | "aunty" => :she
+    "mum" | "mummy" | "mom" | "mother" | "gran" | "granny" | "grannie" | "grandma" | "nana" => :she
     else => :they
   }
 }
