@@ -1,4 +1,5 @@
-import ./grammar { misfits }
+import ./cast { Cast, Pronoun }
+import ./grammar { misfits, rivals_for_they }
 import ./prosody { iambic, last_word, rhymes, stumble, words_of }
 
 test "the spec's own couplet" {
@@ -6,19 +7,26 @@ test "the spec's own couplet" {
     == ["He slid one foot beyond the mat,", "and very nearly brushed the... household mammal."]
 }
 
+fn any_cast() -> Cast {
+  Cast { wearer: "Sam", pronoun: each(Pronoun.all), relative: "Gran" }
+}
+
 test "no couplet gives away its own word or any other" {
   charge = each(1..=full_charge)
-  verse = Thing.all.flat_map(thing => dodging(thing, charge).lines()).join("\n").lower_ascii()
+  cast = any_cast()
+  lines = Thing.all.flat_map(thing => dodging(thing, charge).lines())
+  verse = cast.fill(lines.join("\n")).lower_ascii()
   expect Thing.all.filter(thing => verse.contains(thing.name)) == []
 }
 
 test "every couplet scans, up to and including the word that it doesn't say" {
   charge = each(1..=full_charge)
+  cast = any_cast()
   expected_beats = if charge <= 4 { 4 } else if charge <= 8 { 3 } else { 2 }
   stumbles = Thing.all.flat_map(thing => {
     couplet = dodging(thing, charge)
     lines: List<Text> = [couplet.setup, "{couplet.run_up} {thing.name}"]
-    lines.filter_map(line => stumble(line, iambic(expected_beats)))
+    lines.filter_map(line => stumble(cast.fill(line), iambic(expected_beats)))
   })
 
   expect stumbles.join("\n") == ""
@@ -26,16 +34,19 @@ test "every couplet scans, up to and including the word that it doesn't say" {
 
 test "a setup rhymes with its own word, and with nothing else in the room" {
   charge = each(1..=full_charge)
+  cast = any_cast()
   for thing in Thing.all {
-    cue = last_word(dodging(thing, charge).setup)
+    cue = last_word(cast.fill(dodging(thing, charge).setup))
     expect Thing.all.filter(other => rhymes(cue, other.name)) == [thing]
   }
 }
 
 test "an evasion doesn't touch the rhyme" {
   charge = each(1..=full_charge)
+  cast = any_cast()
   for thing in Thing.all {
-    expect words_of(dodging(thing, charge).evasion).filter(word => rhymes(word, thing.name)) == []
+    evasion = cast.fill(dodging(thing, charge).evasion)
+    expect words_of(evasion).filter(word => rhymes(word, thing.name)) == []
   }
 }
 
@@ -79,4 +90,27 @@ test "every couplet swerves into words of its own, and finishes its sentence" {
 test "every couplet suits any pronoun" {
   charge = each(1..=full_charge)
   expect Thing.all.flat_map(thing => misfits(dodging(thing, charge).lines().join(" "))) == []
+}
+
+// These have a plural before "they", and the owner has kept them as they are.
+const kept_with_plurals: List<Text> = [
+  "A bowl of bubbles gave a swish.",
+  "A bow, four strings, a narrow middle:",
+  "A whiff of Stilton reached his knees.",
+  "A bulb! His palms grew damp.",
+  "Four legs. A trailing cable.",
+  "A snare! His hands went numb.",
+]
+
+test "no other couplet has a plural that could be taken for they" {
+  var muddled = Set<Text>()
+  for charge in 1..=full_charge {
+    for thing in Thing.all {
+      couplet = dodging(thing, charge)
+      if not rivals_for_they(couplet.lines().join(" ")).is_empty() { muddled.add(couplet.setup) }
+    }
+  }
+
+  expect muddled.filter(setup => not kept_with_plurals.has(setup)).keys() == []
+  expect kept_with_plurals.all(setup => muddled.has(setup))
 }

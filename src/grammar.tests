@@ -41,3 +41,22 @@ test misfits {
   "He hid himself."                           => ["himself"]
   "NOT HIS!"                                  => ["his"]
 }
+
+// The words that come before "they" in a couplet and end in s, but aren't plural.
+const not_plurals: List<Text> = ["across", "as", "is", "its", "scrapes", "was"]
+
+// Returns the plurals that a later "they", "them" or "their" could be taken to mean.
+pub fn rivals_for_they(template: Str) -> List<Text> {
+  words = words_of(Cast("Sam, they", "").fill(template))
+  last_at = words.find_last_where(word => stem(word) is "they" | "them" | "their") else return []
+  words[..last_at].filter(word => stem(word).ends_with("s") and not not_plurals.has(word))
+}
+
+test rivals_for_they {
+  "Its legs shook. He ran."              => ["legs"]
+  "Its leg shook. He ran."               => []
+  "The poet's curls! His cuff was near." => ["curls"]
+  "He ran from its legs."                => []
+  "He saw two sticks, and he'd had it."  => ["sticks"]
+  "Two sticks! A thumb!"                 => []
+}

@@ -1,7 +1,8 @@
 # The verse's words of one syllable, by how much weight they carry in speech. A weak word can take a
 # beat only if nothing beside it is stressed. Those that never can, such as "the", are in
 # stresses.txt.
-weak: and as at but by for from he'd him if in it nor of on or than that their to with
+weak: and as at but by for from he'd him if in it nor of on or she'd than that their them they'd
+weak: to with
 either: all be could did do down had has is like may must near no not off out past quite round since
 either: so such then there this through up was what which who would you
 strong: air amp arc bad bake bald bang barged bark bath beak beams beat begged bell best big bit
