@@ -3,6 +3,10 @@
 ## Open questions
 - Should "Ada (she, her)" be understood? For now its pronoun is what follows the last comma, so the
   name is "Ada (she".
+- Should seven more couplets be reworded, in which "they" could be taken for something else? For now
+  they stay, as the ticket asked. Six have a plural, as in "A bowl of bubbles gave a swish. They
+  veered", and are listed in src/couplets.tests. The other is "A knife! A fork! And soon, they
+  feared".
 
 ## Rules that must always hold
 1. I never see a dodged word before the spark, not even inside a longer word or a name.
@@ -41,6 +45,8 @@
   Auntie, Aunty, Mum, Mummy, Mom, Mother, Gran, Granny, Grannie, Grandma, Nana.
 - A move, a pronoun or a title counts in any case, and with any punctuation round it. Quotes round a
   name and its pronoun together are dropped.
+- No couplet has a plural before "they" that could be taken for it, but for those in the question
+  above.
 - Names are kept out of the lines that have to scan. They're in the captions, the finale's last
   words and the apology.
 - A name gets a capital at the start of a line. One that ends in a stop, such as "Tom Jr.", gets no

@@ -59,13 +59,14 @@ Only tested:
 - No dodged word is printed before the spark, even inside a longer word. The tests read every
   couplet and caption, and whole games.
 - Every couplet scans up to its swerve, and its first line rhymes with its own word and no other in
-  the room. The finale scans and rhymes for every pair of words, and as it's printed.
+  the room, whichever the pronoun. The finale scans and rhymes for every pair of words, and as it's printed.
 - The lines tighten and the evasions get more desperate at the right steps. Every evasion has words
   in it, and none of them rhymes with the word that it dodges.
 - The hair in the picture rises at least every four steps until the 17th, and never falls. The
   disasters come in order of size.
 - The verse suits "she" and "they" as well as "he". The test looks for a leftover "his" or the like,
-  and for a verb that ends in s in the same sentence as "they".
+  and for a verb that ends in s in the same sentence as "they". Another looks for a plural ending
+  in s before "they" in a couplet, and allows the six that were kept.
 - All that a game prints matches a plain model, for generated moves and for walks of up to 70 steps.
 - Moves, pronouns and titles are understood in either case, and with punctuation round them.
 - A seed repeats a route whoever is named, less any words in the names. Runs with no seed take

@@ -55,7 +55,7 @@ table four_beats(thing: Thing) -> Couplet {
     "announcement.",
   )
   :broom   => Couplet(
-    "Its bristles leaned across the room.",
+    "Its bristly head had brushed the room.",
     "He made a sweep around the",
     "witch's bicycle.",
   )
@@ -113,11 +113,8 @@ table four_beats(thing: Thing) -> Couplet {
   :flute   =>
     Couplet("A silver pipe lay long and mute.", "He blew no note upon the", "sideways whistle.")
   :bust    => Couplet("A marble Homer, grey with dust:", "he did not nudge the poet's", "top fifth.")
-  :fern    => Couplet(
-    "Its fronds uncurled at every turn.",
-    "He shimmied past the potted",
-    "prehistoric salad.",
-  )
+  :fern    =>
+    Couplet("He met a frond at every turn,", "and shimmied past the potted", "prehistoric salad.")
   :candle  => Couplet(
     "The wick was more than wool could handle.",
     "He swung out wide around the",

@@ -143,9 +143,7 @@ test "Aunty is she, and Granddad is he" with scenarios {
 test "it's Sam who doesn't read the book, and not its pages" with scenarios {
   with_tool(() => {
     printed = run_command("--seed 11", input: "Sam\n\n" + "\n".repeat(6)).stdout
-    (earlier, some(_)) = printed.cut_text("\n  They did not read the... er, the film, but slower.")
-      else panic("the book wasn't dodged")
-    expect earlier.lines().last() != "  Its pages stirred and shook."
+    expect printed.contains("  Its final chapter shook.\n  They did not read the... er, the film,")
   })
 }
 

@@ -2,11 +2,8 @@
 part of couplets
 
 table three_beats(thing: Thing) -> Couplet {
-  :cat     => Couplet(
-    "It purred. Its ears went flat.",
-    "He all but stroked the",
-    "er, the mewing department.",
-  )
+  :cat     =>
+    Couplet("It purred. Its fur lay flat.", "He all but stroked the", "er, the mewing department.")
   :lamp    =>
     Couplet("A bulb! His palms grew damp.", "He nearly lit the", "the, um, the upright brightness.")
   :vicar   => Couplet(
@@ -83,8 +80,7 @@ table three_beats(thing: Thing) -> Couplet {
     "He skipped the crumbly",
     "um, the solid part of the cow juice.",
   )
-  :book    =>
-    Couplet("Its pages stirred and shook.", "He did not read the", "er, the film, but slower.")
+  :book    => Couplet("Its final chapter shook.", "He did not read the", "er, the film, but slower.")
   :goose   =>
     Couplet("It hissed. He begged a truce,", "and nearly cooked his", "um, his Christmas poultry.")
   :flute   =>
@@ -92,8 +88,8 @@ table three_beats(thing: Thing) -> Couplet {
   :bust    =>
     Couplet("A plinth. A head. Some dust.", "He missed the marble", "um, the start of a statue.")
   :fern    => Couplet(
-    "Its fronds obscured an urn.",
-    "He ducked beneath the",
+    "A frond! He made a turn,",
+    "and ducked beneath the",
     "er, the shrub with the feathers.",
   )
   :candle  =>
@@ -105,5 +101,5 @@ table three_beats(thing: Thing) -> Couplet {
   )
   :soup    => Couplet("A ladle! With a swoop", "he cleared the chicken", "um, the chicken bathwater.")
   :wig     =>
-    Couplet("False curls, a size too big!", "He nearly flipped his", "er, his understudy hair.")
+    Couplet("False fringe, a size too big!", "He nearly flipped his", "er, his understudy hair.")
 }

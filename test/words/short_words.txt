@@ -9,10 +9,10 @@ strong: air amp arc bad bake bald bang barged bark bath beak beams beat begged b
 strong: blew blow blue boils book boom both bow bowed bowl boy break breath breeze bricks brie broke
 strong: broom brought brushed bulb burn bust c cake call came cat caused chair cheese clean cleared
 strong: clock close cloud come cook cooked cord cot cough crack cramp crashed creaked cuff cups
-strong: curled curls curved damp danced dare dared dark day died ding dish dodged dog don't done
-strong: dong doom door drain dripped dropped drowned drum ducked dust ears egg end ends fake false
+strong: curled curved damp danced dare dared dark day died ding dish dodged dog don't done
+strong: dong doom door drain dripped dropped drowned drum ducked dust egg end ends fake false
 strong: far fear feared fell fern fetched fill fin first fish fit flame flared flat flew flies
-strong: flipped floor flute fly fog fool foot force fork four fours frame frog frond fronds front
+strong: flipped floor flute fly fog fool foot force fork four fours frame fringe frog frond front
 strong: fry full fun fur fuse gas gave get gloom gnawed go gold gone good goose got green grew grey
 strong: grid groan hail hair half hall hand hands hang head heap heaps heel height held hell help
 strong: here hey hinge hissed hit honk hopped hot house hung hymn iced inched jig jog joy judge jug
