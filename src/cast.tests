@@ -60,13 +60,14 @@ test "quotes round a name and its pronoun are part of neither" {
 }
 
 test "one pronoun at most is taken off" {
-  name = each("Ada, he", "Ada (he)", "He", "Him")
+  name = each("Ada, he", "Ada (he)", "Ada, he/him", "Ada (he/him)", "He", "Him")
   expect reads_as(name + each(", she", " (she)"), name, :she)
 }
 
 test "all that follows a slash goes with the pronoun before it" {
-  answer = each("Ada, she/(they)", "Ada, she/her (mostly)", "Ada (she/her, mostly)")
-  expect reads_as(answer, "Ada", :she)
+  rest = each("her, mostly", "her, they/them", "they, them")
+  expect reads_as("Ada (she/{rest})", "Ada", :she)
+  expect reads_as("Ada, she/" + each("(they)", " (her)", "her (mostly)"), "Ada", :she)
 }
 
 test "what only begins like a pronoun stays in the name" {
