@@ -34,8 +34,8 @@
 - Only the first word of a move counts. `step` and `s` also step, and `finger`, `touch` and `zap`
   also reach. Anything else brings back the controls, and is never repeated, since it may be a
   guess.
-- One pronoun at most is taken off, so "Ada, he (she)" is "she", and is called "Ada, he". All that
-  follows a slash goes with the pronoun before it, so "Ada, she/her (they)" is Ada, and "she".
+- Only the last pronoun is taken off, so "Ada, he (she)" is "she", and is called "Ada, he". All that
+  follows a slash goes with the pronoun before it, as in "Ada (she/her, they/them)".
 - Both answers are read in the same way. The relative's pronoun is taken off, and changes nothing
   else.
 - If no name is left, the wearer is Nigel, who is "he" unless another pronoun was given, and the

@@ -32,7 +32,7 @@ fn tidy(answer: Str) -> Text {
 
 // Takes off one pronoun at most. The name is what's left, which may be nothing.
 fn split_pronoun(answer: Str) -> (Text, Pronoun?) {
-  (name, pronoun) = (cut_at_comma(answer) else cut_at_brackets(answer)) else return (answer, none)
+  (name, pronoun) = (cut_at_brackets(answer) else cut_at_comma(answer)) else return (answer, none)
   (name, pronoun)
 }
 
@@ -47,6 +47,10 @@ fn cut_at_brackets(answer: Str) -> (Text, Pronoun)? {
   (before, some(inside)) = typed.without_closing_marks(answer).cut_last('(') else return none
   closing = answer.trim_prefix("{before}({inside}")
   if inside.has(')') or not closing.has(')') { return none }
+
+  // In "Ada, (she)" and "Ada, she/(they)" the brackets are only punctuation.
+  marks = before.trim_prefix(typed.without_closing_marks(before))
+  if (marks.has(',') or marks.has('/')) and cut_at_comma(answer) is not none { return none }
 
   (name, opening) = typed.split_opening_marks(before)
   (unquoted(name, opening + inside + closing).trim(), try parse_pronoun(inside))
