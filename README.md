@@ -15,10 +15,10 @@ rhyme, until they all discharge at once.
     stet build
     tmp/main
 
-Name the sock wearer and a relative, or leave them blank for Nigel and Aunt Maud. Either can end
-with a pronoun, after its last comma or in round brackets, as in `Ada, she` or `Smith, Jo (she/her)`.
-The pronouns are he, she and they, and him, her and them will do too. Any other answer is all name,
-such as `Smith, Jo`, `Ted (retired)`, `Ada she` or `Ada, xe`. Then:
+Name the sock wearer and a relative, or leave them blank for Nigel and Aunt Maud. Either answer can
+end with a pronoun, after its last comma or in round brackets, as in `Ada, she` or
+`Smith, Jo (she/her)`. The pronouns are he, she and they, and him, her and them will do too. Any
+other answer is all name, such as `Smith, Jo`, `Ted (retired)`, `Ada she` or `Ada, xe`. Then:
 
 | Type | To |
 |-|-|
@@ -59,7 +59,8 @@ Only tested:
 - No dodged word is printed before the spark, even inside a longer word. The tests read every
   couplet and caption, and whole games.
 - Every couplet scans up to its swerve, and its first line rhymes with its own word and no other in
-  the room, whichever the pronoun. The finale scans and rhymes for every pair of words, and as it's printed.
+  the room, whichever the pronoun. The finale scans and rhymes for every pair of words, and as it's
+  printed.
 - The lines tighten and the evasions get more desperate at the right steps. Every evasion has words
   in it, and none of them rhymes with the word that it dodges.
 - The hair in the picture rises at least every four steps until the 17th, and never falls. The
@@ -69,6 +70,7 @@ Only tested:
   in s before "they" in a couplet, and allows the six that were kept.
 - All that a game prints matches a plain model, for generated moves and for walks of up to 70 steps.
 - Moves, pronouns and titles are understood in either case, and with punctuation round them.
+- A pronoun in either form is kept out of either name, and any other answer is left whole.
 - A seed repeats a route whoever is named, less any words in the names. Runs with no seed take
   different ones.
 
