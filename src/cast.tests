@@ -118,6 +118,11 @@ test "a pronoun with no name gets the usual name, however it's given" {
   expect answers.filter(answer => Cast(answer, answer) != expected) == []
 }
 
+test "a name of just zero-width spaces is no name" {
+  answer = each("\u{200d}", "\u{feff} \u{200b}") + each("", ", he", " (he)")
+  expect Cast(answer, answer) == Cast { wearer: "Nigel", pronoun: :he, relative: "Aunt Maud" }
+}
+
 test "nobody is left without a name" (start: Text) {
   answer = start + each("", ", she", "(he)")
   cast = Cast(answer, answer)
