@@ -39,7 +39,7 @@
 - Both answers are read in the same way. The relative's pronoun is taken off, and changes nothing
   else.
 - If no name is left, the wearer is Nigel, who is "he" unless another pronoun was given, and the
-  relative is Aunt Maud.
+  relative is Aunt Maud. Zero-width spaces don't make a name.
 - A wearer with no pronoun is "they", unless the name begins with one of these titles. He: Mr, Sir,
   Lord, Uncle, Dad, Daddy, Father, Grandpa, Grandad, Granddad. She: Mrs, Ms, Miss, Lady, Aunt,
   Auntie, Aunty, Mum, Mummy, Mom, Mother, Gran, Granny, Grannie, Grandma, Nana.

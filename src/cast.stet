@@ -20,9 +20,9 @@ pub fn Cast.new(wearer_answer: Str, relative_answer: Str) -> Cast {
   (wearer, given) = split_pronoun(tidy(wearer_answer))
   (relative, _) = split_pronoun(tidy(relative_answer))
   Cast {
-    wearer: if wearer.is_empty() { usual_wearer } else { wearer },
-    pronoun: given else if wearer.is_empty() { :he } else { pronoun_by_title(wearer) },
-    relative: if relative.is_empty() { usual_relative } else { relative },
+    wearer: if wearer.is_blank() { usual_wearer } else { wearer },
+    pronoun: given else if wearer.is_blank() { :he } else { pronoun_by_title(wearer) },
+    relative: if relative.is_blank() { usual_relative } else { relative },
   }
 }
 
