@@ -1,12 +1,9 @@
 # Notes
 
 ## Open questions
-- Should "Ada (she, her)" be understood? For now its pronoun is what follows the last comma, so the
-  name is "Ada (she".
-- Should seven more couplets be reworded, in which "they" could be taken for something else? For now
-  they stay, as the ticket asked. Six have a plural, as in "A bowl of bubbles gave a swish. They
-  veered", and are listed in src/couplets.tests. The other is "A knife! A fork! And soon, they
-  feared".
+- Should "- reach" or "... hint" be a move? Punctuation on its own isn't a word in a guess, but
+  moves are read "as now", and a line that began with it has never been one. For now such a line is
+  a guess at its last word, so it costs a try, and can't end the walk.
 
 ## Rules that must always hold
 1. I never see a dodged word before the spark, not even inside a longer word or a name.
@@ -22,6 +19,10 @@
 9. The verse is good grammar whichever pronoun I give.
 10. A pronoun that I give after the last comma, or in round brackets at the end, is never printed as
     part of a name.
+11. Guesses and hints never change the couplets, the crackles or the finale.
+12. No reply or hint shows me a dodged word before the spark.
+13. Each step scores once at most. The card gives every step, in order, just the points that I was
+    told, and its total is their sum.
 
 ## Other rules that a player would notice
 - The room holds 32 words. None is dodged twice until all have been. Then the walk goes round again
@@ -32,8 +33,20 @@
 - The end of the input counts as reaching out. If it comes before both names, the program just ends.
 - Reaching out before any step gives a short verse and an apology, but no spark.
 - Only the first word of a move counts. `step` and `s` also step, and `finger`, `touch` and `zap`
-  also reach. Anything else brings back the controls, and is never repeated, since it may be a
-  guess.
+  also reach. `hint` and `help` are moves too. Any other line is a guess, and is never repeated.
+- The invitation to guess follows the first step's picture, and no later one.
+- Each step opens its word for three tries, afresh on each lap. It closes when it's guessed, when
+  the tries are used up, or at the next step.
+- A guess is the line's last word, in any case and with any punctuation round it. Only the exact
+  word is right. Only spaces divide words, so "the...lamp" is wrong. Symbols and emoji count as
+  punctuation, which on its own isn't a word.
+- A right guess earns 3 points on the first try, 2 on the second and 1 on the third. A hint shows
+  the first letter and a blank for each other one. It uses no try, but the word is then worth 1.
+- With no word open, a guess or a hint brings back the controls, and counts for nothing. `help`, or
+  a line of only punctuation, brings back the controls, and then the invitation if a word is open.
+- If any guess or hint counted, a card follows the apology, with a row for each step and a score out
+  of three for each. A word that wasn't got is "missed" if it had a guess or a hint, and otherwise
+  "not tried". A row ends with its evasion as the walk printed it. Quitting prints no card.
 - Only the last pronoun is taken off, so "Ada, he (she)" is "she", and is called "Ada, he". All that
   follows a slash goes with the pronoun before it, as in "Ada (she/her, they/them)".
 - Both answers are read in the same way. The relative's pronoun is taken off, and changes nothing
@@ -45,8 +58,8 @@
   Auntie, Aunty, Mum, Mummy, Mom, Mother, Gran, Granny, Grannie, Grandma, Nana.
 - A move, a pronoun or a title counts in any case, and with any punctuation round it. Quotes round a
   name and its pronoun together are dropped.
-- No couplet has a plural before "they" that could be taken for it, but for those in the question
-  above.
+- No couplet has a plural before "they" that could be taken for it, but for the six that are listed
+  in src/couplets.tests, and "A knife! A fork! And soon, they feared". Those seven are kept.
 - Names are kept out of the lines that have to scan. They're in the captions, the finale's last
   words and the apology.
 - A name gets a capital at the start of a line. One that ends in a stop, such as "Tom Jr.", gets no
