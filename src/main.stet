@@ -5,6 +5,7 @@ import ./cast { Cast }
 import ./couplets
 import ./finale { Finale }
 import ./scene
+import ./score { Score }
 import ./things { Thing }
 import ./typed
 import ./walk { Walk }
@@ -17,32 +18,27 @@ data Options {
 Options is cli.Cli { seed as "--seed N" }
 
 const controls = `Press Enter to take a step, or type "reach" to put out a finger.`
+const invitation = `Know the missing word? Type it, or ask for a "hint".`
 const steps_between_reminders = 4
 const taking_aim = "WEARER takes aim at RELATIVE's nose."
 
-type Command = step | reach | quit
+type Command = step | reach | quit | help | guess(word: Text)
 
-// Returns none if the line isn't understood.
-fn parse_command(line: Str) -> Command? {
+fn parse_command(line: Str) -> Command {
   first_word = typed.first_word(line) else return :step
   match first_word {
     "step" | "s" => :step
     "reach" | "r" | "finger" | "touch" | "zap" => :reach
     "quit" | "q" => :quit
-    else => none
+    "help" => :help
+    else => if typed.last_word(line) is some(word) { :guess(word) } else { :help }
   }
 }
 
 // The charge has to go somewhere, so the end of the input counts as reaching out.
 fn read_command(edit input: io.Reader) -> Command {
-  while input.read_line() is some(line) {
-    if parse_command(line.utf8_lossy()) is some(command) { return command }
-
-    // The line may be a guess at a withheld word, so it's never repeated back.
-    Console.print(controls)
-  }
-
-  :reach
+  line = input.read_line() else return :reach
+  parse_command(line.utf8_lossy())
 }
 
 // Returns none if the input has ended.
@@ -84,22 +80,37 @@ fn recite(cast: Cast, verse: [Text]) {
   show(filled(cast, verse))
 }
 
-fn take_step(edit walk: Walk) {
+fn take_step(edit walk: Walk, edit score: Score) {
   claim walk.charge.size == old walk.charge.size + 1 and walk.charge.starts_with(old walk.charge)
 
   // It prints the couplet for the word that it stored, then the picture of the new charge, and
-  // nothing else but a reminder.
+  // nothing else but the invitation after the first step, or a reminder after a later one.
   claim if walk.charge.last() is some(stored) {
     couplet = couplets.dodging(stored, walk.charge.size)
     shown = indented(filled(walk.cast, couplet.lines()))
       + indented(scene.picture(walk.cast, walk.charge.size))
-    io.printed() == shown or io.printed() == shown + "{controls}\n".bytes
+    if walk.charge.size == 1 {
+      io.printed() == shown + "{invitation}\n".bytes
+    } else {
+      io.printed() == shown or io.printed() == shown + "{controls}\n".bytes
+    }
   }
 
   dodged = walk.step()
+  score.open(dodged)
   recite(walk.cast, couplets.dodging(dodged, walk.charge.size).lines())
   show(scene.picture(walk.cast, walk.charge.size))
+  if walk.charge.size == 1 { Console.print(invitation) }
   if walk.charge.size % steps_between_reminders == 0 { Console.print(controls) }
+}
+
+fn answer_guess(edit score: Score, word: Str) {
+  Console.print(score.guess(word)?.reply() else controls)
+}
+
+fn give_help(score: Score) {
+  Console.print(controls)
+  if score.has_open_word() { Console.print(invitation) }
 }
 
 fn discharge(walk: Walk) {
@@ -140,6 +151,7 @@ fn play(seed: Int) {
   var input = io.stdin()
   Console.print("THE RHYME BUILDS UP\n")
   var walk = introduce(edit input, seed) else return
+  var score = Score()
   Console.print("")
   show(scene.picture(walk.cast, 0))
   Console.print(controls)
@@ -147,7 +159,9 @@ fn play(seed: Int) {
     invariant is_all_that_was_dodged(walk.charge)
 
     match read_command(edit input) {
-      :step => take_step(edit walk)
+      :step => take_step(edit walk, edit score)
+      :guess(word) => answer_guess(edit score, word)
+      :help => give_help(score)
       :reach => return discharge(walk)
       :quit => return
     }

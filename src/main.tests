@@ -56,20 +56,36 @@ test parse_command {
   "Zap."               => :reach
   "quit"               => :quit
   "q"                  => :quit
-  "don't reach"        => none
-  "rhubarb"            => none
+  "step on the cheese" => :step
+  "touch the chair"    => :reach
+  "Help me!"           => :help
+  "???"                => :help
+  "- … -"              => :help
+  "don't reach"        => :guess("reach")
+  "- reach"            => :guess("reach")
+  "rhubarb"            => :guess("rhubarb")
+  "Is it the LAMP?"    => :guess("lamp")
+  "fish or cat"        => :guess("cat")
+  "the...lamp"         => :guess("the...lamp")
 }
 
 test "a move means the same however it's punctuated, and whatever follows it" {
-  word = each("step", "s", "reach", "r", "finger", "touch", "zap", "quit", "q")
+  word = each("step", "s", "reach", "r", "finger", "touch", "zap", "quit", "q", "help")
   rest = each("", " slowly")
   expect spellings(word).filter(typed => parse_command(typed + rest) != parse_command(word)) == []
 }
 
 // Reaching out and quitting can't be taken back.
 test "a word that only begins like a move isn't one" {
-  word = each("reaching", "R.I.P.", "r2d2", "Q-tip", "s'pose", "ré", "\u{1b}[R", "-")
-  expect spellings(word).filter(typed => parse_command(typed) is not none) == []
+  word = each("reaching", "R.I.P.", "r2d2", "Q-tip", "s'pose", "ré", "\u{1b}[R", "helper")
+  expect spellings(word).filter(typed => parse_command(typed) is not :guess(_)) == []
+  expect spellings("-").filter(typed => parse_command(typed) != :help) == []
+}
+
+test "a guess means the same however it's punctuated, and whatever leads up to it" {
+  word = each(Thing.all).name
+  (lead, trail) = (each("", "Is it the ", "... a dog, or a "), each("", " ?", " ! ?"))
+  expect spellings(word).filter(typed => parse_command(lead + typed + trail) != :guess(word)) == []
 }
 
 test "reaching out ends the walk, and so does the end of the input" with scenarios {
@@ -85,6 +101,9 @@ test "reaching out ends the walk, and so does the end of the input" with scenari
 test "a guess isn't repeated back, and isn't a step" with scenarios {
   with_tool(() => {
     expect run_named("", "cat\nquit\n").stdout == run_named("", "quit\n").stdout + "{controls}\n"
+    expect run_named("--seed 3", "\ncat\nvicar\nquit\n").stdout
+      == run_named("--seed 3", "\nquit\n").stdout
+        + "Not that. Two tries left.\nYes! But don't say it. 2 points.\n"
   })
 }
 
@@ -267,6 +286,50 @@ test "a walk of any length prints just what the model does" with scenarios {
   })
 }
 
+// What a player may type between two steps. A generated guess would seldom be right.
+type Aside = right_word | previous_word | help
+
+// A step for each list of asides, and then those asides.
+fn moves_with(asides: [List<Aside>], seed: Int) -> List<Move> {
+  var walk = Walk.start(Cast("Ada", "Uncle Ted"), seed) else panic("there's nothing to dodge")
+  var moves = List<Move>(), previous = Thing.cat
+  for after_step in asides {
+    thing = walk.step()
+    moves.push(:step)
+    for aside in after_step {
+      moves.push(match aside {
+        :right_word => :guess(thing)
+        :previous_word => :guess(previous)
+        :help => :help
+      })
+    }
+
+    previous = thing
+  }
+
+  moves
+}
+
+test "a walk full of guesses prints just what the model does" (
+  seed: Int,
+  pronoun: Pronoun,
+  asides: List<List<Aside>>,
+) with scenarios {
+  with_tool(() => expect_model(seed, pronoun, moves_with(asides, seed)))
+}
+
+test "every run of up to four asides prints just what the model does, lap after lap"
+    with scenarios {
+  var runs: List<List<Aside>> = [[]]
+  for size in 0..4 {
+    for run in runs.filter(earlier => earlier.size == size) {
+      for aside in Aside.all { runs.push(run + [aside]) }
+    }
+  }
+
+  with_tool(() => expect_model(5, each(Pronoun.all), moves_with(runs, 5)))
+}
+
 test "the finale scans and rhymes as it's printed, with a couplet for each word" with scenarios {
   with_tool(() => {
     steps = each(1, 5, 9, 17, 40)
@@ -294,6 +357,7 @@ test "each line is answered before the next is typed" with scenarios {
       ("Ada\r", "which unsuspecting relative"),
       ("Gran\r", "Press Enter"),
       ("\r", "(_| |_) *"),
+      ("rhubarb\r", "Two tries left"),
       ("reach\r", "said Ada"),
     ] {
       player.type_text(typed)

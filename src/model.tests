@@ -7,12 +7,13 @@ import ./scene
 import ./things { Thing }
 import ./walk { Walk }
 
-pub type Move = step | guess(Thing) | reach | quit
+pub type Move = step | guess(Thing) | help | reach | quit
 
 pub fn Move.typed(self) -> Text {
   match self {
     :step => "\n"
     :guess(thing) => "{thing.name}\n"
+    :help => "help\n"
     :reach => "reach\n"
     :quit => "quit\n"
   }
@@ -28,6 +29,7 @@ const greeting = """
   """
 
 const reminder = "Press Enter to take a step, or type \"reach\" to put out a finger.\n"
+const invitation = "Know the missing word? Type it, or ask for a \"hint\".\n"
 
 table forms(pronoun: Pronoun) -> List<Text> {
   :he   => ["he", "He", "him", "his", "His"]
@@ -54,10 +56,31 @@ fn indented(lines: [Text]) -> Text { lines.map(line => "  {line}\n").join("") + 
 
 fn stanza(lines: [Text], cast: Cast) -> Text { indented(lines.map(line => filled(line, cast))) }
 
+// A step's word, and the moves that counted while it was open.
+data Puzzle { thing: Thing, counted: List<Move> = [] }
+
+fn Puzzle.guesses(self) -> Int { @counted.count(move => move is :guess(_)) }
+fn Puzzle.is_solved(self) -> Bool { @counted.has(:guess(@thing)) }
+
+fn Puzzle.points(self) -> Int {
+  if @is_solved() { 4 - @guesses() } else { 0 }
+}
+
+const awards: List<Text> = ["1 point", "2 points", "3 points"]
+const regrets: List<Text> = ["Two tries left.", "One try left.", "It will come out in the end."]
+
+fn Puzzle.answer(edit self, move: Move) -> Text {
+  @counted.push(move)
+  if @is_solved() { return "Yes! But don't say it. {awards[@points() - 1]}.\n" }
+  "Not that. {regrets[@guesses() - 1]}\n"
+}
+
 pub fn transcript(seed: Int, cast: Cast, moves: [Move]) -> Text {
   var walk = Walk.start(cast, seed) else panic("the names leave nothing to dodge")
   var dodged = List<Thing>(), page = greeting + indented(scene.picture(cast, 0)) + reminder
+  var puzzles = List<Puzzle>()
   for move in moves {
+    is_open = puzzles.last() is some(latest) and not latest.is_solved() and latest.guesses() < 3
     match move {
       :step => {
         thing = walk.step()
@@ -65,9 +88,12 @@ pub fn transcript(seed: Int, cast: Cast, moves: [Move]) -> Text {
         couplet = couplets.dodging(thing, dodged.size)
         page += stanza([couplet.setup, "{couplet.run_up}... {couplet.evasion}"], cast)
         page += indented(scene.picture(cast, dodged.size))
+        puzzles.push(Puzzle { thing })
+        if dodged.size == 1 { page += invitation }
         if dodged.size % 4 == 0 { page += reminder }
       }
-      :guess(_) => page += reminder
+      :guess(_) => page += if is_open { puzzles[puzzles.size - 1].answer(move) } else { reminder }
+      :help => page += if is_open { reminder + invitation } else { reminder }
       :reach => break
       :quit => return page
     }

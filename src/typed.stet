@@ -9,6 +9,9 @@ pub fn bare(word: Str) -> Text { unicode.trim_where(word, is_padding).lower_asci
 // Returns the first word, bare, or none if the line is blank.
 pub fn first_word(line: Str) -> Text? { bare(try unicode.words(line).first()) }
 
+// Returns the last word, bare, or none if the line has only spaces and punctuation.
+pub fn last_word(line: Str) -> Text? { bare(try unicode.words(without_closing_marks(line)).last()) }
+
 pub fn without_closing_marks(line: Str) -> Str { unicode.split_suffix_where(line, is_padding).0 }
 
 // Splits off the marks that belong to whatever was typed next: any that follow a space, and any

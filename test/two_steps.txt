@@ -15,6 +15,7 @@ Press Enter to take a step, or type "reach" to put out a finger.
      (._.)    Uncle Ted turns a page.
     (_| |_) *
 
+Know the missing word? Type it, or ask for a "hint".
   A bowl of bubbles gave a swish.
   She veered, for fear she'd fry the... small wet lodger.
 

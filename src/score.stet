@@ -1,0 +1,46 @@
+// The guessing game. It's kept apart from the walk, so that nothing in it can change the verse.
+import ./things { Thing }
+
+const max_tries = 3
+
+type Points = Int where 0 <= it <= max_tries
+type Tries = Int where 0 <= it <= max_tries
+
+// How the player has fared with one step's word.
+pub data Round { thing: Thing, tries_left: Tries = max_tries, points: Points = 0 }
+
+// There's a round for each step, oldest first. Only the last can be open.
+pub type Score { pub readonly rounds: List<Round> }
+
+pub fn Score.new() -> Score { Score { rounds: [] } }
+
+pub fn Score.open(edit self, thing: Thing) { @rounds.push(Round { thing }) }
+
+pub fn Score.has_open_word(self) -> Bool {
+  @rounds.last() is some(round) and round.points == 0 and round.tries_left > 0
+}
+
+pub type Verdict = right(points: Points) | wrong(tries_left: Tries)
+
+// Takes a bare word. Returns none if no word is open.
+pub fn Score.guess(edit self, word: Str) -> Verdict? {
+  if not @has_open_word() { return none }
+  edit round = @rounds[@rounds.size - 1]
+  if word == round.thing.name {
+    round.points = round.tries_left
+    :right(round.points)
+  } else {
+    round.tries_left -= 1
+    :wrong(round.tries_left)
+  }
+}
+
+// A verdict holds neither the word nor the guess, so its reply can't give one away.
+pub fn Verdict.reply(self) -> Text {
+  match self {
+    :right(points) => "Yes! But don't say it. {points.with_noun("point")}."
+    :wrong(0) => "Not that. It will come out in the end."
+    :wrong(1) => "Not that. One try left."
+    :wrong(_) => "Not that. Two tries left."
+  }
+}
