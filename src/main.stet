@@ -22,7 +22,7 @@ const invitation = `Know the missing word? Type it, or ask for a "hint".`
 const steps_between_reminders = 4
 const taking_aim = "WEARER takes aim at RELATIVE's nose."
 
-type Command = step | reach | quit | help | guess(word: Text)
+type Command = step | reach | quit | hint | help | guess(word: Text)
 
 fn parse_command(line: Str) -> Command {
   first_word = typed.first_word(line) else return :step
@@ -30,6 +30,7 @@ fn parse_command(line: Str) -> Command {
     "step" | "s" => :step
     "reach" | "r" | "finger" | "touch" | "zap" => :reach
     "quit" | "q" => :quit
+    "hint" => :hint
     "help" => :help
     else => if typed.last_word(line) is some(word) { :guess(word) } else { :help }
   }
@@ -108,6 +109,8 @@ fn answer_guess(edit score: Score, word: Str) {
   Console.print(score.guess(word)?.reply() else controls)
 }
 
+fn give_hint(edit score: Score) { Console.print(score.hint() else controls) }
+
 fn give_help(score: Score) {
   Console.print(controls)
   if score.has_open_word() { Console.print(invitation) }
@@ -161,6 +164,7 @@ fn play(seed: Int) {
     match read_command(edit input) {
       :step => take_step(edit walk, edit score)
       :guess(word) => answer_guess(edit score, word)
+      :hint => give_hint(edit score)
       :help => give_help(score)
       :reach => return discharge(walk)
       :quit => return

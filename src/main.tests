@@ -58,6 +58,8 @@ test parse_command {
   "q"                  => :quit
   "step on the cheese" => :step
   "touch the chair"    => :reach
+  "Hint, please"       => :hint
+  "a hint"             => :guess("hint")
   "Help me!"           => :help
   "???"                => :help
   "- … -"              => :help
@@ -70,14 +72,14 @@ test parse_command {
 }
 
 test "a move means the same however it's punctuated, and whatever follows it" {
-  word = each("step", "s", "reach", "r", "finger", "touch", "zap", "quit", "q", "help")
+  word = each("step", "s", "reach", "r", "finger", "touch", "zap", "quit", "q", "hint", "help")
   rest = each("", " slowly")
   expect spellings(word).filter(typed => parse_command(typed + rest) != parse_command(word)) == []
 }
 
 // Reaching out and quitting can't be taken back.
 test "a word that only begins like a move isn't one" {
-  word = each("reaching", "R.I.P.", "r2d2", "Q-tip", "s'pose", "ré", "\u{1b}[R", "helper")
+  word = each("reaching", "R.I.P.", "r2d2", "Q-tip", "s'pose", "ré", "\u{1b}[R", "hints", "helper")
   expect spellings(word).filter(typed => parse_command(typed) is not :guess(_)) == []
   expect spellings("-").filter(typed => parse_command(typed) != :help) == []
 }
@@ -209,7 +211,7 @@ test "with nobody named, nothing happens" with scenarios {
 test "nothing that's printed before the spark has any of the words in it" (seed: u32)
     with scenarios {
   with_tool(() => {
-    moves = "\n".repeat(40) + "cat\nquit\n"
+    moves = each("\n", "\nhint\nhelp\ncat\nlamp\ndog\n").repeat(40) + "cat\nquit\n"
     printed = run_command("--seed {seed}", input: "\n\n{moves}").stdout.lower_ascii()
     expect Thing.all.filter(thing => printed.contains(thing.name)) == []
   })
@@ -287,7 +289,7 @@ test "a walk of any length prints just what the model does" with scenarios {
 }
 
 // What a player may type between two steps. A generated guess would seldom be right.
-type Aside = right_word | previous_word | help
+type Aside = right_word | previous_word | hint | help
 
 // A step for each list of asides, and then those asides.
 fn moves_with(asides: [List<Aside>], seed: Int) -> List<Move> {
@@ -300,6 +302,7 @@ fn moves_with(asides: [List<Aside>], seed: Int) -> List<Move> {
       moves.push(match aside {
         :right_word => :guess(thing)
         :previous_word => :guess(previous)
+        :hint => :hint
         :help => :help
       })
     }
@@ -358,6 +361,7 @@ test "each line is answered before the next is typed" with scenarios {
       ("Gran\r", "Press Enter"),
       ("\r", "(_| |_) *"),
       ("rhubarb\r", "Two tries left"),
+      ("hint\r", "It goes: "),
       ("reach\r", "said Ada"),
     ] {
       player.type_text(typed)

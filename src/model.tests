@@ -7,12 +7,13 @@ import ./scene
 import ./things { Thing }
 import ./walk { Walk }
 
-pub type Move = step | guess(Thing) | help | reach | quit
+pub type Move = step | guess(Thing) | hint | help | reach | quit
 
 pub fn Move.typed(self) -> Text {
   match self {
     :step => "\n"
     :guess(thing) => "{thing.name}\n"
+    :hint => "hint\n"
     :help => "help\n"
     :reach => "reach\n"
     :quit => "quit\n"
@@ -63,7 +64,7 @@ fn Puzzle.guesses(self) -> Int { @counted.count(move => move is :guess(_)) }
 fn Puzzle.is_solved(self) -> Bool { @counted.has(:guess(@thing)) }
 
 fn Puzzle.points(self) -> Int {
-  if @is_solved() { 4 - @guesses() } else { 0 }
+  if not @is_solved() { 0 } else if @counted.has(:hint) { 1 } else { 4 - @guesses() }
 }
 
 const awards: List<Text> = ["1 point", "2 points", "3 points"]
@@ -71,6 +72,15 @@ const regrets: List<Text> = ["Two tries left.", "One try left.", "It will come o
 
 fn Puzzle.answer(edit self, move: Move) -> Text {
   @counted.push(move)
+  if move is :hint {
+    var line = "It goes:"
+    for at, letter in @thing.name.char_list() {
+      line += if at == 0 { " {letter}" } else { " _" }
+    }
+
+    return line + "\n"
+  }
+
   if @is_solved() { return "Yes! But don't say it. {awards[@points() - 1]}.\n" }
   "Not that. {regrets[@guesses() - 1]}\n"
 }
@@ -92,7 +102,11 @@ pub fn transcript(seed: Int, cast: Cast, moves: [Move]) -> Text {
         if dodged.size == 1 { page += invitation }
         if dodged.size % 4 == 0 { page += reminder }
       }
-      :guess(_) => page += if is_open { puzzles[puzzles.size - 1].answer(move) } else { reminder }
+      :guess(_) | :hint => page += if is_open {
+        puzzles[puzzles.size - 1].answer(move)
+      } else {
+        reminder
+      }
       :help => page += if is_open { reminder + invitation } else { reminder }
       :reach => break
       :quit => return page

@@ -7,7 +7,12 @@ type Points = Int where 0 <= it <= max_tries
 type Tries = Int where 0 <= it <= max_tries
 
 // How the player has fared with one step's word.
-pub data Round { thing: Thing, tries_left: Tries = max_tries, points: Points = 0 }
+pub data Round {
+  thing: Thing,
+  tries_left: Tries = max_tries,
+  is_hinted: Bool = false,
+  points: Points = 0,
+}
 
 // There's a round for each step, oldest first. Only the last can be open.
 pub type Score { pub readonly rounds: List<Round> }
@@ -27,7 +32,7 @@ pub fn Score.guess(edit self, word: Str) -> Verdict? {
   if not @has_open_word() { return none }
   edit round = @rounds[@rounds.size - 1]
   if word == round.thing.name {
-    round.points = round.tries_left
+    round.points = if round.is_hinted { 1 } else { round.tries_left }
     :right(round.points)
   } else {
     round.tries_left -= 1
@@ -43,4 +48,13 @@ pub fn Verdict.reply(self) -> Text {
     :wrong(1) => "Not that. One try left."
     :wrong(_) => "Not that. Two tries left."
   }
+}
+
+// Returns the line to show, or none if no word is open.
+pub fn Score.hint(edit self) -> Text? {
+  if not @has_open_word() { return none }
+  edit round = @rounds[@rounds.size - 1]
+  round.is_hinted = true
+  word = round.thing.name
+  "It goes: {word.first_bytes(1)}" + " _".repeat(word.size - 1)
 }

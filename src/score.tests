@@ -21,15 +21,44 @@ test replies {
   "lam clamp damp lamp" => [two_left, one_left, "Not that. It will come out in the end."]
 }
 
-test "a guess before the first step counts for nothing" {
+test "a guess or a hint before the first step counts for nothing" {
   var score = Score()
-  expect score.guess("cat") is none and score == Score()
+  expect score.guess("cat") is none and score.hint() is none and score == Score()
 }
 
 test "a word starts afresh when it comes round again" {
   var score = opened([:cat])
+  if each(false, true) { _ = score.hint() }
   for word in each("cat", "dog", "dog dog dog").words() { _ = score.guess(word) }
   score.open(:lamp)
   score.open(:cat)
   expect score.guess("cat") == :right(3)
+}
+
+test "a hint uses no try, and leaves the word worth 1 point on any of them" {
+  var score = opened([:cat, :lamp])
+  expect score.hint() == "It goes: l _ _ _"
+  for mistakes in 0..each(0, 1, 2) {
+    expect score.guess("cat") == :wrong(2 - mistakes)
+    expect score.hint() == "It goes: l _ _ _"
+  }
+
+  expect score.guess("lamp") == :right(1)
+}
+
+test "a word that has closed gets no hint, and keeps its points" {
+  var score = opened([:lamp])
+  for word in each("lamp", "dog dog dog").words() { _ = score.guess(word) }
+  closed = score
+  expect score.hint() is none and score == closed
+}
+
+test "no reply or hint has any of the words in it" {
+  thing = each(Thing.all)
+  var score = opened([thing]), lines = List<Text?>()
+  if each(false, true) { lines.push(score.hint()) }
+  for _ in 0..each(0..=3) { lines.push(score.guess("{thing.name}s")?.reply()) }
+  lines.push(score.guess(thing.name)?.reply())
+  shown = lines.filter_map(line => line).join("\n").lower_ascii()
+  expect Thing.all.filter(other => shown.contains(other.name)) == []
 }
