@@ -133,6 +133,10 @@ fn discharge(walk: Walk) {
   recite(walk.cast, [apology])
 }
 
+fn show_card(cast: Cast, score: Score) {
+  if score.was_played() { recite(cast, score.card()) }
+}
+
 spec fn is_all_that_was_dodged(charge: [Thing]) -> Bool {
   Walk.step.calls.size == charge.size
     and every at, call in Walk.step.calls { call.result == charge[at] }
@@ -166,10 +170,13 @@ fn play(seed: Int) {
       :guess(word) => answer_guess(edit score, word)
       :hint => give_hint(edit score)
       :help => give_help(score)
-      :reach => return discharge(walk)
+      :reach => break
       :quit => return
     }
   }
+
+  discharge(walk)
+  show_card(walk.cast, score)
 }
 
 // There's no other way to let the words out.

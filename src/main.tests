@@ -321,6 +321,20 @@ test "a walk full of guesses prints just what the model does" (
   with_tool(() => expect_model(seed, pronoun, moves_with(asides, seed)))
 }
 
+// All that's indented, as far as the apology.
+fn verse_of(played: CommandResult) -> Text {
+  played.stdout.cut_text("Sorry").0.lines().filter(line => line.starts_with("  ")).join("\n")
+}
+
+test "guesses and hints change nothing in the verse" (seed: Int, asides: List<List<Aside>>)
+    with scenarios {
+  with_tool(() => {
+    typed = moves_with(asides, seed).map(move => move.typed()).join("")
+    expect verse_of(run_named("--seed {seed}", typed))
+      == verse_of(run_named("--seed {seed}", "\n".repeat(asides.size)))
+  })
+}
+
 test "every run of up to four asides prints just what the model does, lap after lap"
     with scenarios {
   var runs: List<List<Aside>> = [[]]

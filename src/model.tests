@@ -57,8 +57,8 @@ fn indented(lines: [Text]) -> Text { lines.map(line => "  {line}\n").join("") + 
 
 fn stanza(lines: [Text], cast: Cast) -> Text { indented(lines.map(line => filled(line, cast))) }
 
-// A step's word, and the moves that counted while it was open.
-data Puzzle { thing: Thing, counted: List<Move> = [] }
+// A step's word, its evasion as it was printed, and the moves that counted while it was open.
+data Puzzle { thing: Thing, evasion: Text, counted: List<Move> = [] }
 
 fn Puzzle.guesses(self) -> Int { @counted.count(move => move is :guess(_)) }
 fn Puzzle.is_solved(self) -> Bool { @counted.has(:guess(@thing)) }
@@ -85,6 +85,19 @@ fn Puzzle.answer(edit self, move: Move) -> Text {
   "Not that. {regrets[@guesses() - 1]}\n"
 }
 
+fn card(puzzles: [Puzzle], cast: Cast) -> Text {
+  if puzzles.all(puzzle => puzzle.counted.is_empty()) { return "" }
+  var rows = List<Text>()
+  for at, puzzle in puzzles {
+    var outcome: Text = if puzzle.counted.is_empty() { "not tried" } else { "missed" }
+    if puzzle.is_solved() { outcome = awards[puzzle.points() - 1] }
+    rows.push("{at + 1}. {puzzle.thing.name.upper_ascii()}, {outcome}: {puzzle.evasion}")
+  }
+
+  total = puzzles.sum(puzzle => puzzle.points())
+  indented(rows + ["{cast.wearer} scores {total} out of {3 * puzzles.size}."])
+}
+
 pub fn transcript(seed: Int, cast: Cast, moves: [Move]) -> Text {
   var walk = Walk.start(cast, seed) else panic("the names leave nothing to dodge")
   var dodged = List<Thing>(), page = greeting + indented(scene.picture(cast, 0)) + reminder
@@ -96,9 +109,10 @@ pub fn transcript(seed: Int, cast: Cast, moves: [Move]) -> Text {
         thing = walk.step()
         dodged.push(thing)
         couplet = couplets.dodging(thing, dodged.size)
-        page += stanza([couplet.setup, "{couplet.run_up}... {couplet.evasion}"], cast)
-        page += indented(scene.picture(cast, dodged.size))
-        puzzles.push(Puzzle { thing })
+        verse = stanza([couplet.setup, "{couplet.run_up}... {couplet.evasion}"], cast)
+        page += verse + indented(scene.picture(cast, dodged.size))
+        evasion = verse.cut_text("... ").1 else panic("the couplet doesn't swerve")
+        puzzles.push(Puzzle { thing, evasion: evasion.trim_end() })
         if dodged.size == 1 { page += invitation }
         if dodged.size % 4 == 0 { page += reminder }
       }
@@ -116,5 +130,6 @@ pub fn transcript(seed: Int, cast: Cast, moves: [Move]) -> Text {
   page += "  {cast.wearer} takes aim at {cast.relative}'s nose.\n\n"
   if dodged.size > 0 { page += "  " + "Z".repeat(dodged.size) + "AP!\n\n" }
   ending = finale.compose(dodged)
-  page + stanza(ending.verse + ["    {ending.landing}."], cast) + stanza([ending.apology], cast)
+  page += stanza(ending.verse + ["    {ending.landing}."], cast) + stanza([ending.apology], cast)
+  page + card(puzzles, cast)
 }

@@ -1,4 +1,5 @@
 // The guessing game. It's kept apart from the walk, so that nothing in it can change the verse.
+import ./couplets
 import ./things { Thing }
 
 const max_tries = 3
@@ -57,4 +58,27 @@ pub fn Score.hint(edit self) -> Text? {
   round.is_hinted = true
   word = round.thing.name
   "It goes: {word.first_bytes(1)}" + " _".repeat(word.size - 1)
+}
+
+fn Round.was_tried(self) -> Bool { @points > 0 or @tries_left < max_tries or @is_hinted }
+
+// Whether any guess or hint has counted.
+pub fn Score.was_played(self) -> Bool { @rounds.any(round => round.was_tried()) }
+
+fn Round.outcome(self) -> Text {
+  if @points > 0 { return @points.with_noun("point") }
+  if @was_tried() { "missed" } else { "not tried" }
+}
+
+// Steps count from 1.
+fn Round.row(self, step: Size) -> Text {
+  "{step}. {@thing.name.upper_ascii()}, {@outcome()}: {couplets.dodging(@thing, step).evasion}"
+}
+
+// Like the verse, these lines have yet to be filled in with the wearer's name and pronouns.
+pub fn Score.card(self) -> List<Text> {
+  var lines = List<Text>()
+  for at, round in @rounds { lines.push(round.row(at + 1)) }
+  total = @rounds.sum(round => round.points)
+  lines + ["WEARER scores {total} out of {max_tries * @rounds.size}."]
 }

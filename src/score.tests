@@ -62,3 +62,20 @@ test "no reply or hint has any of the words in it" {
   shown = lines.filter_map(line => line).join("\n").lower_ascii()
   expect Thing.all.filter(other => shown.contains(other.name)) == []
 }
+
+test "the ticket's own card" {
+  var score = opened([:cheese])
+  _ = score.guess("cheese")
+  score.open(:chair)
+  for word in ["cheese", "stool", "chair"] { _ = score.guess(word) }
+  score.open(:door)
+  _ = score.hint()
+  score.open(:clock)
+  expect score.card() == [
+    "1. CHEESE, 3 points: elderly milk.",
+    "2. CHAIR, 1 point: apparatus for sitting.",
+    "3. DOOR, missed: optional part of the wall.",
+    "4. CLOCK, not tried: cupboard where the time is kept.",
+    "WEARER scores 4 out of 12.",
+  ]
+}

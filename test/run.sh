@@ -26,6 +26,13 @@ mv out first
 walk 32
 if cmp -s first out; then echo "two runs took the same route"; exit 1; fi
 
+# A long card has every row, and no commas in its numbers. Seed 11 begins each lap with the cheese.
+{ printf 'Sam\nGran\n'; yes "$(printf '\ncheese')" | head -n 6000; } | "$PROGRAM" --seed 11 > out
+expect_count 94 '^Yes! .* 3 points\.$'
+expect_count 94 '^  [0-9]+\. CHEESE, 3 points: '
+expect_count 2906 '^  [0-9]+\. [A-Z]+, missed: '
+expect_count 1 '^  Sam scores 282 out of 9000\.$'
+
 # A name needn't be UTF-8.
 printf 'Ad\377a\nGran\n\n' | "$PROGRAM" > out
 expect_count 1 '^  "Sorry," said Ad'
