@@ -366,6 +366,41 @@ test "the README's game, to the letter" with scenarios {
   with_tool(() => expect run_named("--seed 3", "\n\nreach\n").stdout == two_steps.utf8_lossy())
 }
 
+const games = embed "../test/games/"
+
+test "the owner's games of guesses, hints and help, to the letter" with scenarios {
+  all_but_two =
+    Thing.all.filter(thing => thing is not :cheese | :chair).map(thing => thing.name).join(" ")
+  with_tool(() => {
+    (name, seed, input) = each(
+      (
+        "every_outcome",
+        11,
+        "Sam\nGran\n\ncheese\n\ncheese\nstool\nIs it the CHAIR ?\n\nhint\n\nreach\n",
+      ),
+      (
+        "closed_words",
+        3,
+        "Ada, she\nUncle Ted\n\npriest\nvicars\npriest\nvicar\nhint\nhelp\n\nfish or cat\n\"Fish!\"\nfish\nhint\nr\n",
+      ),
+      ("hints", 7, "the lodger\n\n\nHint, please\nhint\nhelp\n???\nbaby\n\nhat\nhint\ncap\nwig\n"),
+      ("nothing_counted", 3, "\n\nvicar\nhint\nhelp\n\nhelp\n...\nreach\n"),
+      ("quitting", 11, "Sam\n\n\ncheese\n\nhint\nquit\n"),
+      ("moves_come_first", 11, "Sam\n\n\nstep on the cheese\ntouch the chair\n"),
+      ("thirteen_steps", 0, "Ada (she)\nGran\n\n\n\n\n\n\n\n\ngoose\n\n\n\n\n\ntiger\nreach\n"),
+      (
+        "second_lap",
+        11,
+        "Sam\n{all_but_two}\n\nhint\ncheese\n\na\nb\nc\n\ncheese\n\nchair\nreach\n",
+      ),
+    )
+
+    (_, expected) = games.first_where(game => game.0 == "{name}.txt") else panic("no such game")
+    expect run_command("--seed {seed}", input: input)
+      == CommandResult { exit_code: 0, stdout: expected.utf8_lossy() }
+  })
+}
+
 test "each line is answered before the next is typed" with scenarios {
   with_tool(() => {
     player = start_command("", has_terminal: true)
