@@ -5,7 +5,7 @@ import ./cast { Cast }
 import ./couplets
 import ./finale { Finale }
 import ./scene
-import ./score { Score }
+import ./score { Round, Score }
 import ./things { Thing }
 import ./typed
 import ./walk { Walk }
@@ -51,6 +51,8 @@ fn ask(edit input: io.Reader, question: Str) -> Text? {
 
 // Returns none if the input ends before both people have been named.
 fn introduce(edit input: io.Reader, seed: Int) -> Walk? {
+  claim if succeeds and result is some(walk) { walk.charge.is_empty() }
+
   loop {
     wearer = try ask(edit input, `Who is wearing the socks? (Just a name, or as in "Ada, she".)`)
     relative = try ask(edit input, "And which unsuspecting relative is at the far end of the room?")
@@ -82,7 +84,11 @@ fn recite(cast: Cast, verse: [Text]) {
 }
 
 fn take_step(edit walk: Walk, edit score: Score) {
-  claim walk.charge.size == old walk.charge.size + 1 and walk.charge.starts_with(old walk.charge)
+  // It dodges one word, which is stored after the others and is then the one to guess.
+  claim Walk.step.calls.size == 1
+  claim Walk.step.calls[0].result is some(thing)
+    and walk.charge == old walk.charge + [thing]
+    and score.rounds == old score.rounds + [Round { thing }]
 
   // It prints the couplet for the word that it stored, then the picture of the new charge, and
   // nothing else but the invitation after the first step, or a reminder after a later one.
@@ -106,6 +112,10 @@ fn take_step(edit walk: Walk, edit score: Score) {
 }
 
 fn answer_guess(edit score: Score, word: Str) {
+  // The player is told the verdict, and nothing else.
+  claim last Score.guess returned verdict
+    and io.printed() == "{verdict?.reply() else controls}\n".bytes
+
   Console.print(score.guess(word)?.reply() else controls)
 }
 
@@ -133,8 +143,14 @@ fn discharge(walk: Walk) {
   recite(walk.cast, [apology])
 }
 
-fn show_card(cast: Cast, score: Score) {
-  if score.was_played() { recite(cast, score.card()) }
+fn show_card(walk: Walk, score: Score) {
+  claim io.printed()
+    == if score.was_played() { indented(filled(walk.cast, score.card())) } else { [] }
+
+  // Nobody who has scored goes without a card.
+  claim if score.rounds.any(round => round.points > 0) { recite called }
+
+  if score.was_played() { recite(walk.cast, score.card()) }
 }
 
 spec fn is_all_that_was_dodged(charge: [Thing]) -> Bool {
@@ -142,18 +158,61 @@ spec fn is_all_that_was_dodged(charge: [Thing]) -> Bool {
     and every at, call in Walk.step.calls { call.result == charge[at] }
 }
 
+spec fn has_every_step(score: Score, charge: [Thing]) -> Bool {
+  score.rounds.size == charge.size and every at, round in score.rounds { round.thing == charge[at] }
+}
+
+// A step only has points if a verdict gave it just those.
+spec fn has_only_awards(score: Score) -> Bool {
+  every at, round in score.rounds {
+    round.points == 0
+      or any Score.guess(then, _) returned verdict {
+        then.rounds.size == at + 1 and verdict == :right(round.points)
+      }
+  }
+}
+
+// The points that a verdict gave are still with their step.
+spec fn has_every_award(score: Score) -> Bool {
+  every Score.guess(then, _) returned verdict {
+    if verdict is :right(points) {
+      step = then.rounds.size
+      1 <= step <= score.rounds.size and score.rounds[step - 1].points == points and points > 0
+    }
+  }
+}
+
 fn play(seed: Int) {
   // The spark comes when the player reaches out, and only then. Nothing is dodged after it.
   claim before discharge(_) { last read_command returned :reach and not discharge called }
   claim after read_command(_) returned :reach { discharge called }
-  claim before take_step(_) { last read_command returned :step and not discharge called }
+  claim before take_step(_, _) { last read_command returned :step and not discharge called }
 
-  // Every move before it was a step that was shown, and it lets out just what those steps dodged.
+  // Every step that was asked for was shown, and no guess or hint made one. The spark lets out just
+  // what those steps dodged.
   claim before discharge(walk) {
-    walk.charge.size == read_command.calls.size - 1 and walk.charge.size == take_step.calls.size
+    walk.charge.size == read_command.calls.count(call => call.result == :step)
+      and walk.charge.size == take_step.calls.size
   }
 
   claim before discharge(walk) { is_all_that_was_dodged(walk.charge) }
+
+  // The card has the words on it, so it waits for the finale. It agrees with the replies.
+  claim before show_card(walk, score) {
+    discharge(walk) called and has_every_step(score, walk.charge)
+  }
+
+  claim before show_card(_, score) { has_every_award(score) and has_only_awards(score) }
+  claim after read_command(_) returned :reach { show_card called }
+
+  // Once a step has scored, no other guess at it counts.
+  claim before Score.guess(score, _) {
+    every Score.guess(then, _) returned verdict {
+      if verdict is :right(_) and then.rounds.size == score.rounds.size {
+        not score.has_open_word()
+      }
+    }
+  }
 
   var input = io.stdin()
   Console.print("THE RHYME BUILDS UP\n")
@@ -164,9 +223,20 @@ fn play(seed: Int) {
   Console.print(controls)
   loop {
     invariant is_all_that_was_dodged(walk.charge)
+    invariant has_every_step(score, walk.charge)
+    invariant has_every_award(score)
+    invariant has_only_awards(score)
 
     match read_command(edit input) {
-      :step => take_step(edit walk, edit score)
+      :step => {
+        spec earlier = walk.charge
+        take_step(edit walk, edit score)
+        prove Walk.step.calls.size == earlier.size + 1
+        prove every at, thing in earlier { Walk.step.calls[at].result == thing }
+        prove every at, thing in earlier { walk.charge[at] == thing }
+        prove Walk.step.calls[earlier.size].result == walk.charge[earlier.size]
+        prove is_all_that_was_dodged(walk.charge)
+      }
       :guess(word) => answer_guess(edit score, word)
       :hint => give_hint(edit score)
       :help => give_help(score)
@@ -176,11 +246,12 @@ fn play(seed: Int) {
   }
 
   discharge(walk)
-  show_card(walk.cast, score)
+  show_card(walk, score)
 }
 
 // There's no other way to let the words out.
 claim never uses finale.compose except [discharge]
+claim never uses Score.card except [show_card]
 
 fn main() -> u8 {
   // No walk is too short or too long, and no name too strange.

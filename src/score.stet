@@ -20,7 +20,13 @@ pub type Score { pub readonly rounds: List<Round> }
 
 pub fn Score.new() -> Score { Score { rounds: [] } }
 
-pub fn Score.open(edit self, thing: Thing) { @rounds.push(Round { thing }) }
+pub fn Score.open(edit self, thing: Thing) {
+  // The word starts afresh, even if it has come before.
+  claim @rounds == old @rounds + [Round { thing, tries_left: 3, is_hinted: false, points: 0 }]
+  claim @has_open_word()
+
+  @rounds.push(Round { thing })
+}
 
 pub fn Score.has_open_word(self) -> Bool {
   @rounds.last() is some(round) and round.points == 0 and round.tries_left > 0
@@ -28,8 +34,31 @@ pub fn Score.has_open_word(self) -> Bool {
 
 pub type Verdict = right(points: Points) | wrong(tries_left: Tries)
 
+spec fn only_last_differs(before: [Round], after: [Round]) -> Bool {
+  after.size == before.size and every at, round in before {
+    after[at].thing == round.thing and (at == before.size - 1 or after[at] == round)
+  }
+}
+
 // Takes a bare word. Returns none if no word is open.
 pub fn Score.guess(edit self, word: Str) -> Verdict? {
+  claim only_last_differs(old @rounds, @rounds)
+  claim if result is none { @rounds == old @rounds }
+  claim (result is not none) == (old self).has_open_word()
+
+  // A word that has been got, or has no tries left, can't score. Otherwise the exact word earns
+  // just what the verdict says, and any other costs a try.
+  claim if (old @rounds).last() is some(was) and @rounds.last() is some(now) {
+    if was.points > 0 or was.tries_left == 0 {
+      result is none
+    } else if word == was.thing.name {
+      result == :right(now.points)
+        and now.points == (if was.is_hinted { 1 } else { was.tries_left })
+    } else {
+      result == :wrong(now.tries_left) and now == Round { ..was, tries_left: was.tries_left - 1 }
+    }
+  }
+
   if not @has_open_word() { return none }
   edit round = @rounds[@rounds.size - 1]
   if word == round.thing.name {
@@ -43,6 +72,12 @@ pub fn Score.guess(edit self, word: Str) -> Verdict? {
 
 // A verdict holds neither the word nor the guess, so its reply can't give one away.
 pub fn Verdict.reply(self) -> Text {
+  claim if self is :right(points) {
+    result.starts_with("Yes! But don't say it. {points} point")
+  } else {
+    result.starts_with("Not that.")
+  }
+
   match self {
     :right(points) => "Yes! But don't say it. {points.with_noun("point")}."
     :wrong(0) => "Not that. It will come out in the end."
@@ -53,6 +88,18 @@ pub fn Verdict.reply(self) -> Text {
 
 // Returns the line to show, or none if no word is open.
 pub fn Score.hint(edit self) -> Text? {
+  claim only_last_differs(old @rounds, @rounds)
+  claim if (old self).has_open_word() {
+    result is not none
+  } else {
+    result is none and @rounds == old @rounds
+  }
+
+  // It uses no try, and earns nothing.
+  claim if result is not none and (old @rounds).last() is some(was) {
+    @rounds.last() == Round { ..was, is_hinted: true }
+  }
+
   if not @has_open_word() { return none }
   edit round = @rounds[@rounds.size - 1]
   round.is_hinted = true
@@ -72,11 +119,24 @@ fn Round.outcome(self) -> Text {
 
 // Steps count from 1.
 fn Round.row(self, step: Size) -> Text {
+  spec heading = "{step}. {@thing.name.upper_ascii()}, "
+  claim if @points > 0 {
+    result.starts_with(heading + "{@points} point")
+  } else {
+    result.starts_with(heading + "missed: ") or result.starts_with(heading + "not tried: ")
+  }
+
   "{step}. {@thing.name.upper_ascii()}, {@outcome()}: {couplets.dodging(@thing, step).evasion}"
 }
 
 // Like the verse, these lines have yet to be filled in with the wearer's name and pronouns.
 pub fn Score.card(self) -> List<Text> {
+  // There's a row for each step, in order, and the total is the sum of their points.
+  claim result.size == @rounds.size + 1
+  claim every at, round in @rounds { result[at] == round.row(at + 1) }
+  claim result[@rounds.size]
+    == "WEARER scores {@rounds.sum(round => round.points)} out of {3 * @rounds.size}."
+
   var lines = List<Text>()
   for at, round in @rounds { lines.push(round.row(at + 1)) }
   total = @rounds.sum(round => round.points)
