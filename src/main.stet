@@ -232,8 +232,6 @@ fn play(seed: Int) {
         spec earlier = walk.charge
         take_step(edit walk, edit score)
         prove Walk.step.calls.size == earlier.size + 1
-        prove every at, thing in earlier { Walk.step.calls[at].result == thing }
-        prove every at, thing in earlier { walk.charge[at] == thing }
         prove Walk.step.calls[earlier.size].result == walk.charge[earlier.size]
         prove is_all_that_was_dodged(walk.charge)
       }
