@@ -24,6 +24,9 @@ forms, use a slash: `Ada (she, her)` is read by its last comma, so the name is "
 | Type | To |
 |-|-|
 | Enter | take a step, and store another word |
+| the missing word | guess it |
+| `hint` | see its first letter, and a blank for each of the others |
+| `help` | see the controls again |
 | `reach` or `r` | put out a finger, and let them all go |
 | `quit` or `q` | leave with nothing said |
 
@@ -35,13 +38,32 @@ fifth, the ninth and the seventeenth. Each run takes a different route, unless y
 A word that's in a name is left out of the walk, so Catherine never meets the cat. A name that only
 looks like a word doesn't count, such as "Cátia", or "cat" with a Cyrillic a.
 
+## Guessing
+
+Each step opens its word for three tries, until you get it or move on. It's worth 3 points on the
+first try, 2 on the second and 1 on the third. A hint uses no try, but the word is then worth 1.
+
+A move goes by the line's first word, so `touch the chair` reaches out. Any other line is a guess,
+and only its last word counts, in any case and with any punctuation round it, as in
+`Is it the LAMP?`. A line of only punctuation is `help`. Only the exact word is right: a plural, an
+earlier step's word or a repeated mistake costs a try.
+
+If any guess or hint counted, a card follows the apology:
+
+    1. CHEESE, 3 points: elderly milk.
+    2. CHAIR, 1 point: apparatus for sitting.
+    3. DOOR, missed: optional part of the wall.
+    4. CLOCK, not tried: cupboard where the time is kept.
+    Sam scores 4 out of 12.
+
 ## What's proved, and what's tested
 
 Proved, for every walk:
 - A step adds the word that it dodged to the end of the charge, and loses none. No word comes twice
   running, or comes again before all the others in the walk have come once.
-- A step prints that word's couplet, then the picture, and nothing else but a reminder of the
-  controls. The evasion is never empty, and the picture's last row has one crackle for each word.
+- A step prints that word's couplet, then the picture, and nothing else but the invitation to guess
+  after the first step, or a reminder of the controls after a later one. The evasion is never empty,
+  and the picture's last row has one crackle for each word.
 - The finale comes once, when a move is read as reaching out, and no step comes after it. Its charge
   is just what the steps dodged, in order. Reading the moves is only tested.
 - The finale has a couplet for each word in the charge, in that order. The first line ends on the
@@ -49,16 +71,24 @@ Proved, for every walk:
   the others is hit by the one before.
 - Every line of the finale is printed once, and then the apology.
 - A longer walk has a longer finale.
+- Guesses and hints never change the couplets, the crackles or the finale, which go by the steps
+  alone.
+- Each step opens its word afresh for three tries. The exact word earns 3, 2 or 1 points by the try,
+  or 1 after a hint, and any other costs a try. A hint costs none. With no word open, neither
+  changes the score. Picking the word out of the line is only tested.
+- Each step scores once at most. The card has a row for every step, in order, with its word and just
+  the points that the reply gave, and its total is their sum. It never comes before the finale, and
+  always follows it if there are any points.
 - A word that was found in either name is never withheld. Finding it there is only tested.
 - No input makes the program panic. That doesn't cover running out of memory.
 
-The proofs stop at the wording: what each line says, in the walk and in the finale, and how the
-names and pronouns go into it. It's proved that no new couplet appears after the 40th step, so the
-tests, which read that far, read them all.
+The proofs stop at the wording: what each line says, in the walk, the finale and the card, and how
+the names and pronouns go into it. It's proved that no new couplet appears after the 40th step, so
+the tests, which read that far, read them all.
 
 Only tested:
 - No dodged word is printed before the spark, even inside a longer word. The tests read every
-  couplet and caption, and whole games.
+  couplet, caption, reply and hint, and whole games.
 - Every couplet scans up to its swerve, and its first line rhymes with its own word and no other in
   the room, whichever the pronoun. The finale scans and rhymes for every pair of words, and as it's
   printed.
@@ -70,7 +100,11 @@ Only tested:
   and for a verb that ends in s in the same sentence as "they". Another looks for a plural ending
   in s before "they" in a couplet, and allows the six that were kept.
 - All that a game prints matches a plain model, for generated moves and for walks of up to 70 steps.
-- Moves, pronouns and titles are understood in either case, and with punctuation round them.
+  It does for every run of up to four right guesses, wrong ones, hints and helps at a word, too.
+  That covers what a hint and `help` show, "missed" and "not tried", the evasions on the card, and
+  whether a game with no points gets one.
+- Moves, guesses, pronouns and titles are understood in either case, and with punctuation round
+  them.
 - A pronoun in either form is kept out of either name, and any other answer is left whole.
 - A seed repeats a route whoever is named, less any words in the names. Runs with no seed take
   different ones.
