@@ -1,9 +1,9 @@
 # Notes
 
 ## Open questions
-- Should "- reach" or "... hint" be a move? Punctuation on its own isn't a word in a guess, but
-  moves are read "as now", and a line that began with it has never been one. For now such a line is
-  a guess at its last word, so it costs a try, and can't end the walk.
+- Should enough hints spell out the whole word? Each further hint is to fill in one more letter,
+  but filling in the last would show a dodged word before the spark, against rules 1 and 12. For now
+  the last letter stays blank, so a fourth hint at the bust gives `b u s _` again.
 
 ## Rules that must always hold
 1. I never see a dodged word before the spark, not even inside a longer word or a name.
@@ -23,6 +23,9 @@
 12. No reply or hint shows me a dodged word before the spark.
 13. Each step scores once at most. The card gives every step, in order, just the points that I was
     told, and its total is their sum.
+14. A hint's letters are the open word's own, in their places, and a later hint at that step never
+    shows fewer.
+15. However many hints I take, I keep my tries, and a right guess earns 1 point.
 
 ## Other rules that a player would notice
 - The room holds 32 words. None is dodged twice until all have been. Then the walk goes round again
@@ -34,14 +37,19 @@
 - Reaching out before any step gives a short verse and an apology, but no spark.
 - Only the first word of a move counts. `step` and `s` also step, and `finger`, `touch` and `zap`
   also reach. `hint` and `help` are moves too. Any other line is a guess, and is never repeated.
+- A line that begins with punctuation on its own isn't a move, so `- reach` and `... hint` are
+  guesses.
 - The invitation to guess follows the first step's picture, and no later one.
 - Each step opens its word for three tries, afresh on each lap. It closes when it's guessed, when
   the tries are used up, or at the next step.
 - A guess is the line's last word, in any case and with any punctuation round it. Only the exact
   word is right. Only spaces divide words, so "the...lamp" is wrong. Symbols and emoji count as
   punctuation, which on its own isn't a word.
-- A right guess earns 3 points on the first try, 2 on the second and 1 on the third. A hint shows
-  the first letter and a blank for each other one. It uses no try, but the word is then worth 1.
+- A right guess earns 3 points on the first try, 2 on the second and 1 on the third.
+- A step's first hint shows the first letter and a blank for each other one, afresh on each lap.
+  Each further hint fills in one more from the left, until only the last is blank, and then repeats
+  that line. The letters are in lower case, with one space between each letter or blank and the
+  next. A wrong guess or `help` in between changes none of them.
 - With no word open, a guess or a hint brings back the controls, and counts for nothing. `help`, or
   a line of only punctuation, brings back the controls, and then the invitation if a word is open.
 - If any guess or hint counted, a card follows the apology, with a row for each step and a score out
