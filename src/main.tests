@@ -347,6 +347,12 @@ test "every run of up to four asides prints just what the model does, lap after 
   with_tool(() => expect_model(5, each(Pronoun.all), moves_with(runs, 5)))
 }
 
+test "more hints than any word has letters print just what the model does, lap after lap"
+    with scenarios {
+  asides = List.filled(2 * Thing.all.size, List.filled(9, Aside.hint) + [:right_word])
+  with_tool(() => expect_model(5, :they, moves_with(asides, 5)))
+}
+
 test "the finale scans and rhymes as it's printed, with a couplet for each word" with scenarios {
   with_tool(() => {
     steps = each(1, 5, 9, 17, 40)

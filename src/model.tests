@@ -73,12 +73,10 @@ const regrets: List<Text> = ["Two tries left.", "One try left.", "It will come o
 fn Puzzle.answer(edit self, move: Move) -> Text {
   @counted.push(move)
   if move is :hint {
-    var line = "It goes:"
-    for at, letter in @thing.name.char_list() {
-      line += if at == 0 { " {letter}" } else { " _" }
-    }
-
-    return line + "\n"
+    // There's a letter for each hint so far, but the whole word is never shown.
+    letters = @thing.name.char_list().map(letter => "{letter}")
+    known = letters[..letters.size - 1].first_items(@counted.count(earlier => earlier is :hint))
+    return "It goes: " + (known + List.filled(letters.size - known.size, "_")).join(" ") + "\n"
   }
 
   if @is_solved() { return "Yes! But don't say it. {awards[@points() - 1]}.\n" }

@@ -11,7 +11,7 @@ type Tries = Int where 0 <= it <= max_tries
 pub data Round {
   thing: Thing,
   tries_left: Tries = max_tries,
-  is_hinted: Bool = false,
+  letters_shown: Size = 0,  // by hints, from the left
   points: Points = 0,
 }
 
@@ -22,7 +22,7 @@ pub fn Score.new() -> Score { Score { rounds: [] } }
 
 pub fn Score.open(edit self, thing: Thing) {
   // The word starts afresh, even if it has come before.
-  claim @rounds == old @rounds + [Round { thing, tries_left: 3, is_hinted: false, points: 0 }]
+  claim @rounds == old @rounds + [Round { thing, tries_left: 3, letters_shown: 0, points: 0 }]
   claim @has_open_word()
 
   @rounds.push(Round { thing })
@@ -53,7 +53,7 @@ pub fn Score.guess(edit self, word: Str) -> Verdict? {
       result is none
     } else if word == was.thing.name {
       result == :right(now.points)
-        and now.points == (if was.is_hinted { 1 } else { was.tries_left })
+        and now.points == (if was.letters_shown > 0 { 1 } else { was.tries_left })
     } else {
       result == :wrong(now.tries_left) and now == Round { ..was, tries_left: was.tries_left - 1 }
     }
@@ -62,7 +62,7 @@ pub fn Score.guess(edit self, word: Str) -> Verdict? {
   if not @has_open_word() { return none }
   edit round = @rounds[@rounds.size - 1]
   if word == round.thing.name {
-    round.points = if round.is_hinted { 1 } else { round.tries_left }
+    round.points = if round.letters_shown > 0 { 1 } else { round.tries_left }
     :right(round.points)
   } else {
     round.tries_left -= 1
@@ -96,18 +96,31 @@ pub fn Score.hint(edit self) -> Text? {
   }
 
   // It uses no try, and earns nothing.
-  claim if result is not none and (old @rounds).last() is some(was) {
-    @rounds.last() == Round { ..was, is_hinted: true }
+  claim if result is not none
+      and (old @rounds).last() is some(was)
+      and @rounds.last() is some(now) {
+    now == Round { ..was, letters_shown: now.letters_shown } and now.letters_shown > 0
   }
 
   if not @has_open_word() { return none }
   edit round = @rounds[@rounds.size - 1]
-  round.is_hinted = true
-  word = round.thing.name
-  "It goes: {word.first_bytes(1)}" + " _".repeat(word.size - 1)
+
+  // The last letter stays blank, since no word may be shown before the spark.
+  if round.letters_shown < round.thing.name.size - 1 { round.letters_shown += 1 }
+  round.hint_line()
 }
 
-fn Round.was_tried(self) -> Bool { @points > 0 or @tries_left < max_tries or @is_hinted }
+fn Round.hint_line(self) -> Text {
+  var line = "It goes:"
+  for at, letter in @thing.name.bytes {
+    line.push(' ')
+    line.push(if at < @letters_shown { letter } else { '_' })
+  }
+
+  line
+}
+
+fn Round.was_tried(self) -> Bool { @points > 0 or @tries_left < max_tries or @letters_shown > 0 }
 
 // Whether any guess or hint has counted.
 pub fn Score.was_played(self) -> Bool { @rounds.any(round => round.was_tried()) }

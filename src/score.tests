@@ -40,10 +40,39 @@ test "a hint uses no try, and leaves the word worth 1 point on any of them" {
   expect score.hint() == "It goes: l _ _ _"
   for mistakes in 0..each(0, 1, 2) {
     expect score.guess("cat") == :wrong(2 - mistakes)
-    expect score.hint() == "It goes: l _ _ _"
+    expect score.hint() == ["It goes: l a _ _", "It goes: l a m _"][mistakes]
   }
 
   expect score.guess("lamp") == :right(1)
+}
+
+// The lines that so many hints in a row give.
+fn hints(thing: Thing, count: Size) -> List<Text> {
+  var score = opened([thing])
+  List.filled_by(count, _ => score.hint() else panic("the word closed"))
+}
+
+test "each further hint fills in one more letter" {
+  expect hints(:custard, 3)
+    == ["It goes: c _ _ _ _ _ _", "It goes: c u _ _ _ _ _", "It goes: c u s _ _ _ _"]
+}
+
+test "the last letter stays blank" {
+  expect hints(:cat, 4) == ["It goes: c _ _", "It goes: c a _", "It goes: c a _", "It goes: c a _"]
+}
+
+test "no run of hints spells out any of the words" {
+  thing = each(Thing.all)
+  spelled = hints(thing, thing.name.size + 2).join("\n").replace(" ", "").lower_ascii()
+  expect Thing.all.filter(other => spelled.contains(other.name)) == []
+}
+
+test "any number of hints leaves three tries, and the word worth 1 point" {
+  thing = each(Thing.all)
+  var score = opened([thing])
+  for _ in 0..each(1, 2, thing.name.size, 300) { _ = score.hint() }
+  expect score.guess("rhubarb") == :wrong(2) and score.guess("rhubarb") == :wrong(1)
+  expect score.guess(thing.name) == :right(1)
 }
 
 test "a word that has closed gets no hint, and keeps its points" {

@@ -17,7 +17,7 @@ Press Enter to take a step, or type "reach" to put out a finger.
 
 Know the missing word? Type it, or ask for a "hint".
 It goes: b _ _ _
-It goes: b _ _ _
+It goes: b a _ _
 Press Enter to take a step, or type "reach" to put out a finger.
 Know the missing word? Type it, or ask for a "hint".
 Press Enter to take a step, or type "reach" to put out a finger.
