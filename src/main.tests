@@ -217,6 +217,19 @@ test "nothing that's printed before the spark has any of the words in it" (seed:
   })
 }
 
+// A hint's letters are spaced out, so the test above wouldn't see a word in them.
+test "no hint in a game spells out a word, however often I ask" (seed: u32) with scenarios {
+  with_tool(() => {
+    moves = ("\n" + "hint\n".repeat(9)).repeat(Thing.all.size) + "quit\n"
+    printed = run_named("--seed {seed}", moves).stdout
+    hints = printed.lines().filter_map(line => line.strip_prefix("It goes:"))
+    expect hints.size == 9 * Thing.all.size
+
+    spelled = hints.join("\n").replace(" ", "").lower_ascii()
+    expect Thing.all.filter(thing => spelled.contains(thing.name)) == []
+  })
+}
+
 test "a finger with no charge makes no spark" with scenarios {
   with_tool(() => {
     printed = run_named("", "reach\n").stdout
@@ -399,6 +412,28 @@ test "the owner's games of guesses, hints and help, to the letter" with scenario
         11,
         "Sam\n{all_but_two}\n\nhint\ncheese\n\na\nb\nc\n\ncheese\n\nchair\nreach\n",
       ),
+      ("four_hints", 11, "Sam\nGran\n\nhint\nhint\nhint\nhint\ncheese\nreach\n"),
+      (
+        "hints_between_guesses",
+        3,
+        "Ada, she\nUncle Ted\n\nhint\npriest\nHINT!\nhelp\n???\nparson\nHint, please\nvicar\nhint\n\nhint\nhint\nhint\nreach\n",
+      ),
+      (
+        "hints_start_again",
+        11,
+        "Sam\nGran\nhint\nhint\n\nhint\nhint\nhint\n\nhint\nchair\n\ndoor\n",
+      ),
+      (
+        "hints_at_a_closed_word",
+        0,
+        "Tom, he\n\n\nhint\nhint\nstew\nbroth\ngravy\nhint\nhint\n\nhint\nhint\nquit\n",
+      ),
+      (
+        "hints_on_a_second_lap",
+        11,
+        "Sam\n{all_but_two}\n\nhint\nhint\nhint\n\n\nhint\nhint\ncheese\nreach\n",
+      ),
+      ("marks_before_a_move", 5, "Sam\nGran\n\n\n- reach\n... hint\nhint\nhint\ngoose\nreach\n"),
     )
 
     (_, expected) = games.first_where(game => game.0 == "{name}.txt") else panic("no such game")

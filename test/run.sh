@@ -33,6 +33,11 @@ expect_count 94 '^  [0-9]+\. CHEESE, 3 points: '
 expect_count 2906 '^  [0-9]+\. [A-Z]+, missed: '
 expect_count 1 '^  Sam scores 282 out of 9000\.$'
 
+# However many hints are taken, the last letter stays blank and the word is still worth a point.
+{ printf 'Sam\nGran\n\n'; yes hint | head -n 100000; echo cheese; } | "$PROGRAM" --seed 11 > out
+expect_count 99996 '^It goes: c h e e s _$'
+expect_count 1 '^  Sam scores 1 out of 3\.$'
+
 # A name needn't be UTF-8.
 printf 'Ad\377a\nGran\n\n' | "$PROGRAM" > out
 expect_count 1 '^  "Sorry," said Ad'
