@@ -119,7 +119,13 @@ fn answer_guess(edit score: Score, word: Str) {
   Console.print(score.guess(word)?.reply() else controls)
 }
 
-fn give_hint(edit score: Score) { Console.print(score.hint() else controls) }
+fn give_hint(edit score: Score) {
+  // It takes one hint, and prints that and nothing else.
+  claim Score.hint.calls.size == 1
+  claim last Score.hint returned line and io.printed() == "{line else controls}\n".bytes
+
+  Console.print(score.hint() else controls)
+}
 
 fn give_help(score: Score) {
   Console.print(controls)
@@ -182,6 +188,17 @@ spec fn has_every_award(score: Score) -> Bool {
   }
 }
 
+// A step that has had a hint counts as hinted from then on, and never loses a letter.
+spec fn has_every_hint(score: Score) -> Bool {
+  every Score.hint(then) returned line {
+    if line is not none {
+      step = then.rounds.size
+      1 <= step <= score.rounds.size
+        and score.rounds[step - 1].letters_shown >= max(then.rounds[step - 1].letters_shown, 1)
+    }
+  }
+}
+
 fn play(seed: Int) {
   // The spark comes when the player reaches out, and only then. Nothing is dodged after it.
   claim before discharge(_) { last read_command returned :reach and not discharge called }
@@ -214,6 +231,10 @@ fn play(seed: Int) {
     }
   }
 
+  // Whatever is typed in between, a later hint or guess at a step goes by the hints before it.
+  claim before Score.hint(score) { has_every_hint(score) }
+  claim before Score.guess(score, _) { has_every_hint(score) }
+
   var input = io.stdin()
   Console.print("THE RHYME BUILDS UP\n")
   var walk = introduce(edit input, seed) else return
@@ -226,6 +247,7 @@ fn play(seed: Int) {
     invariant has_every_step(score, walk.charge)
     invariant has_every_award(score)
     invariant has_only_awards(score)
+    invariant has_every_hint(score)
 
     match read_command(edit input) {
       :step => {

@@ -17,6 +17,7 @@ pub data Round {
 
 // There's a round for each step, oldest first. Only the last can be open.
 pub type Score { pub readonly rounds: List<Round> }
+  claim every round in @rounds { round.letters_shown < round.thing.name.size }
 
 pub fn Score.new() -> Score { Score { rounds: [] } }
 
@@ -45,6 +46,7 @@ pub fn Score.guess(edit self, word: Str) -> Verdict? {
   claim only_last_differs(old @rounds, @rounds)
   claim if result is none { @rounds == old @rounds }
   claim (result is not none) == (old self).has_open_word()
+  claim every at, round in @rounds { round.letters_shown == (old @rounds)[at].letters_shown }
 
   // A word that has been got, or has no tries left, can't score. Otherwise the exact word earns
   // just what the verdict says, and any other costs a try.
@@ -86,6 +88,17 @@ pub fn Verdict.reply(self) -> Text {
   }
 }
 
+// The line has a place for each letter of the word, with so many filled in from the left.
+spec fn shows(line: [u8], word: [u8], shown: Int) -> Bool {
+  start = "It goes:".bytes
+  line.size == start.size + 2 * word.size
+    and line[..start.size] == start
+    and every at in 0..word.size {
+      line[start.size + 2 * at] == ' '
+        and line[start.size + 2 * at + 1] == (if at < shown { word[at] } else { '_' })
+    }
+}
+
 // Returns the line to show, or none if no word is open.
 pub fn Score.hint(edit self) -> Text? {
   claim only_last_differs(old @rounds, @rounds)
@@ -95,12 +108,18 @@ pub fn Score.hint(edit self) -> Text? {
     result is none and @rounds == old @rounds
   }
 
-  // It uses no try, and earns nothing.
-  claim if result is not none
-      and (old @rounds).last() is some(was)
-      and @rounds.last() is some(now) {
-    now == Round { ..was, letters_shown: now.letters_shown } and now.letters_shown > 0
+  // It uses no try, and earns nothing. It shows one more letter, unless only one is left.
+  claim if result is some(line) and (old @rounds).last() is some(was) {
+    shown = min(was.letters_shown + 1, was.thing.name.size - 1)
+    @rounds.last() == Round { ..was, letters_shown: shown } and shows(line, was.thing.name, shown)
   }
+
+  // Every hint shows something, none shows less than the one before, and none gives the word away.
+  claim if result is not none and (old @rounds).last() is some(was) {
+    @rounds.last() is some(now) and now.letters_shown >= max(was.letters_shown, 1)
+  }
+
+  claim if result is some(line) { line.bytes.last() == '_' }
 
   if not @has_open_word() { return none }
   edit round = @rounds[@rounds.size - 1]
@@ -111,8 +130,12 @@ pub fn Score.hint(edit self) -> Text? {
 }
 
 fn Round.hint_line(self) -> Text {
+  claim shows(result, @thing.name, @letters_shown)
+
   var line = "It goes:"
   for at, letter in @thing.name.bytes {
+    invariant shows(line, @thing.name.bytes[..at], @letters_shown)
+
     line.push(' ')
     line.push(if at < @letters_shown { letter } else { '_' })
   }
