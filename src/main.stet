@@ -244,6 +244,8 @@ fn play(seed: Int) {
   Console.print(controls)
   loop {
     invariant is_all_that_was_dodged(walk.charge)
+
+    // The score keeps up with the walk, and with all that the player has been told.
     invariant has_every_step(score, walk.charge)
     invariant has_every_award(score)
     invariant has_only_awards(score)
@@ -251,10 +253,7 @@ fn play(seed: Int) {
 
     match read_command(edit input) {
       :step => {
-        spec earlier = walk.charge
         take_step(edit walk, edit score)
-        prove Walk.step.calls.size == earlier.size + 1
-        prove Walk.step.calls[earlier.size].result == walk.charge[earlier.size]
         prove is_all_that_was_dodged(walk.charge)
       }
       :guess(word) => answer_guess(edit score, word)

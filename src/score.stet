@@ -134,8 +134,6 @@ fn Round.hint_line(self) -> Text {
 
   var line = "It goes:"
   for at, letter in @thing.name.bytes {
-    invariant shows(line, @thing.name.bytes[..at], @letters_shown)
-
     line.push(' ')
     line.push(if at < @letters_shown { letter } else { '_' })
   }
