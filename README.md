@@ -26,6 +26,7 @@ forms, use a slash: `Ada (she, her)` is read by its last comma, so the name is "
 | Enter | take a step, and store another word |
 | the missing word | guess it |
 | `hint` | see its first letter, and a blank for each of the others |
+| `hint` again | see one more letter, up to the last but one |
 | `help` | see the controls again |
 | `reach` or `r` | put out a finger, and let them all go |
 | `quit` or `q` | leave with nothing said |
@@ -42,6 +43,15 @@ looks like a word doesn't count, such as "Cátia", or "cat" with a Cyrillic a.
 
 Each step opens its word for three tries, until you get it or move on. It's worth 3 points on the
 first try, 2 on the second and 1 on the third. A hint uses no try, but the word is then worth 1.
+
+If a hint doesn't get you there, ask again. Each fills in one more letter, and costs nothing more:
+
+    It goes: c _ _ _ _ _ _
+    It goes: c u _ _ _ _ _
+    It goes: c u s _ _ _ _
+
+The last letter always stays blank, since no word may be shown before the spark. Each step starts
+again from the first letter.
 
 A move goes by the line's first word, so `touch the chair` reaches out. Any other line is a guess,
 and only its last word counts, in any case and with any punctuation round it, as in
@@ -74,8 +84,11 @@ Proved, for every walk:
 - Guesses and hints never change the couplets, the crackles or the finale, which go by the steps
   alone.
 - Each step opens its word afresh for three tries. The exact word earns 3, 2 or 1 points by the try,
-  or 1 after a hint, and any other costs a try. A hint costs none. With no word open, neither
-  changes the score. Picking the word out of the line is only tested.
+  or 1 after any number of hints, and any other costs a try. A hint costs none. With no word open,
+  neither changes the score. Picking the word out of the line is only tested.
+- A hint shows the open word's own letters, in their places, and a blank for each of the rest. Each
+  step starts with none, and each hint adds one from the left, until only the last is blank. A later
+  hint at that step never shows fewer, whatever is typed in between.
 - Each step scores once at most. The card has a row for every step, in order, with its word and just
   the points that the reply gave, and its total is their sum. It never comes before the finale, and
   always follows it if there are any points.
@@ -88,7 +101,7 @@ the tests, which read that far, read them all.
 
 Only tested:
 - No dodged word is printed before the spark, even inside a longer word. The tests read every
-  couplet, caption, reply and hint, and whole games.
+  couplet, caption, reply and hint, and whole games. They read hints without their spaces too.
 - Every couplet scans up to its swerve, and its first line rhymes with its own word and no other in
   the room, whichever the pronoun. The finale scans and rhymes for every pair of words, and as it's
   printed.
@@ -100,9 +113,10 @@ Only tested:
   and for a verb that ends in s in the same sentence as "they". Another looks for a plural ending
   in s before "they" in a couplet, and allows the six that were kept.
 - All that a game prints matches a plain model, for generated moves and for walks of up to 70 steps.
-  It does for every run of up to four right guesses, wrong ones, hints and helps at a word, too.
-  That covers what a hint and `help` show, "missed" and "not tried", the evasions on the card, and
-  whether a game with no points gets one.
+  It does for every run of up to four right guesses, wrong ones, hints and helps at a word, too, and
+  for nine hints at every word. That covers what `help` shows, that nothing but a hint adds a
+  letter, "missed" and "not tried", the evasions on the card, and whether a game with no points gets
+  one.
 - Moves, guesses, pronouns and titles are understood in either case, and with punctuation round
   them.
 - A pronoun in either form is kept out of either name, and any other answer is left whole.
