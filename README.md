@@ -69,23 +69,22 @@ If any guess or hint counted, a card follows the apology:
 ## What's proved, and what's tested
 
 Proved, for every walk:
-- A step adds the word that it dodged to the end of the charge, and loses none. No word comes twice
+- A step stores the word that it dodged after the earlier ones, and loses none. No word comes twice
   running, or comes again before all the others in the walk have come once.
 - A step prints that word's couplet, then the picture, and nothing else but the invitation to guess
   after the first step, or a reminder of the controls after a later one. The evasion is never empty,
   and the picture's last row has one crackle for each word.
-- The finale comes once, when a move is read as reaching out, and no step comes after it. Its charge
-  is just what the steps dodged, in order. Reading the moves is only tested.
-- The finale has a couplet for each word in the charge, in that order. The first line ends on the
-  word, and the second is the one written for that word. The spark hits the first word, and each of
-  the others is hit by the one before.
+- The finale comes once, when you reach out, and no step comes after it.
+- The finale has a couplet for each word that was dodged, in order. The first line ends on the word,
+  and the second is the one written for that word. The spark hits the first word, and each of the
+  others is hit by the one before.
 - Every line of the finale is printed once, and then the apology.
 - A longer walk has a longer finale.
 - Guesses and hints never change the couplets, the crackles or the finale, which go by the steps
   alone.
 - Each step opens its word afresh for three tries. The exact word earns 3, 2 or 1 points by the try,
-  or 1 after any number of hints, and any other costs a try. A hint costs none. With no word open,
-  neither changes the score. Picking the word out of the line is only tested.
+  or 1 after any number of hints. A wrong guess uses a try, and a hint doesn't. With no word open,
+  neither changes the score.
 - A hint shows the open word's own letters, in their places, and a blank for each of the rest. Each
   step starts with none, and each hint adds one from the left, until only the last is blank. A later
   hint at that step never shows fewer, whatever is typed in between.
@@ -95,11 +94,15 @@ Proved, for every walk:
 - A word that was found in either name is never withheld. Finding it there is only tested.
 - No input makes the program panic. That doesn't cover running out of memory.
 
-The proofs stop at the wording: what each line says, in the walk, the finale and the card, and how
-the names and pronouns go into it. It's proved that no new couplet appears after the 40th step, so
-the tests, which read that far, read them all.
+These rules share two gaps, which are only tested:
+- What you type. The proofs say what a step, a guess, a hint or reaching out does, but not that your
+  line is taken for the right one. Nor do they say that a guess or a hint counts exactly once, or
+  that the word that's judged is the one that you typed. REVIEWS.md has emoji that are misread.
+- The wording of the walk, the finale and the card, and how the names and pronouns go into it. It's
+  proved that no new couplet appears after the 40th step, so the tests, which read that far, read
+  them all.
 
-Only tested:
+Also only tested:
 - No dodged word is printed before the spark, even inside a longer word. The tests read every
   couplet, caption, reply and hint, and whole games. They read hints without their spaces too.
 - Every couplet scans up to its swerve, and its first line rhymes with its own word and no other in
