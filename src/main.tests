@@ -387,6 +387,12 @@ test "the README's game, to the letter" with scenarios {
 
 const games = embed "../test/games/"
 
+fn expect_saved_game(name: Str, seed: Int, input: Str) {
+  (_, expected) = games.first_where(game => game.0 == "{name}.txt") else panic("no such game")
+  expect run_command("--seed {seed}", input: input)
+    == CommandResult { exit_code: 0, stdout: expected.utf8_lossy() }
+}
+
 test "the owner's games of guesses, hints and help, to the letter" with scenarios {
   all_but_two =
     Thing.all.filter(thing => thing is not :cheese | :chair).map(thing => thing.name).join(" ")
@@ -436,9 +442,23 @@ test "the owner's games of guesses, hints and help, to the letter" with scenario
       ("marks_before_a_move", 5, "Sam\nGran\n\n\n- reach\n... hint\nhint\nhint\ngoose\nreach\n"),
     )
 
-    (_, expected) = games.first_where(game => game.0 == "{name}.txt") else panic("no such game")
-    expect run_command("--seed {seed}", input: input)
-      == CommandResult { exit_code: 0, stdout: expected.utf8_lossy() }
+    expect_saved_game(name, seed, input)
+  })
+}
+
+test "the owner's games with emoji and invisible characters, to the letter" with scenarios {
+  with_tool(() => {
+    (name, input) = each(
+      (
+        "emoji_round_guesses",
+        "Sam\nGran\n\ncheese ❤\u{fe0f}\n\n🤷\u{200d}♀\u{fe0f}\nhint‼\u{fe0f}\nchair\u{200b}\n\n"
+          + "\u{200e}door👨\u{200d}🍳\nzap⚡\u{fe0f}\n",
+      ),
+      ("emoji_after_pronouns", "Ada (she/her) 🏳\u{fe0f}\u{200d}🌈\nGran, she ❤\u{fe0f}\n\nreach\n"),
+      ("emoji_after_a_title", "Mum❤\u{fe0f}\nTed (he)\u{200b}\n\nreach\n"),
+    )
+
+    expect_saved_game(name, 11, input)
   })
 }
 
