@@ -1,4 +1,4 @@
-import ./typing { spellings }
+import ./typing { all_marks, sample_marks, spellings }
 
 fn wearer_from(answer: Str) -> (Text, Pronoun) {
   cast = Cast(answer, "")
@@ -48,6 +48,30 @@ test "whatever the name, a pronoun after it is taken off and leaves it whole" (
   words = each(words_for(pronoun))
   answer = each("{name}, {words}", "{name} ({words})")
   expect reads_as(answer, tidy(name), pronoun)
+}
+
+// Whether the answer reads the same with this mark for each "!", and any in the name are kept.
+fn reads_alike_with(mark: Str, answer: Str) -> Bool {
+  (name, pronoun) = wearer_from(answer)
+  reads_as(answer.replace("!", mark), tidy(name.replace("!", mark)), pronoun)
+}
+
+test "every emoji and invisible character is read as a ! would be, round a pronoun or a title" {
+  answer = each("Ada! !(!she!/her)! !", "Ada!, !she! !", "!Mum!")
+  expect all_marks().filter(mark => not reads_alike_with(mark, answer)) == []
+}
+
+test "an emoji or an invisible character is read as a ! would be, in any place in an answer" {
+  mark = each(sample_marks)
+  answer = each("Ada (she/her) ", "Ada , he ", "Ada, (her)", `"Ada (she)"`, "Mrs. Pym", "Mum")
+  places = List.filled_by(answer.size + 1, at => answer[..at] + "!" + answer[at..])
+  expect places.filter(marked => not reads_alike_with(mark, marked)) == []
+}
+
+test "an accent, or an emoji that's built on a digit or a letter, is part of the name" {
+  name =
+    each("Mum", "Ada, she", "Ada (she) ") + each("\u{301}", "1\u{fe0f}\u{20e3}", "\u{2139}\u{fe0f}")
+  expect reads_as(name, name, :they)
 }
 
 test "quotes round a name and its pronoun are part of neither" {

@@ -4,7 +4,7 @@ import ./cast { Cast, Pronoun }
 import ./model { Move }
 import ./prosody { verse_faults }
 import ./things { Thing }
-import ./typing { spellings }
+import ./typing { all_marks, sample_marks, spellings }
 
 fn with_tool(session: fn()) { scenarios.run(main, autostart: false, session) }
 
@@ -88,6 +88,34 @@ test "a guess means the same however it's punctuated, and whatever leads up to i
   word = each(Thing.all).name
   (lead, trail) = (each("", "Is it the ", "... a dog, or a "), each("", " ?", " ! ?"))
   expect spellings(word).filter(typed => parse_command(lead + typed + trail) != :guess(word)) == []
+}
+
+test "every emoji and invisible character is read as a ! would be, round a guess or a move" {
+  line = each("!", "!cheese!", "Is it ! cheese !", "!hint! please", "! reach")
+  expected = parse_command(line)
+  expect all_marks().filter(mark => parse_command(line.replace("!", mark)) != expected) == []
+}
+
+test "emoji and invisible characters can be mixed, with each other and with other punctuation" {
+  run = each(sample_marks) + each(sample_marks)
+  word = each("cheese", "r")
+  lines = spellings("{run}{word}{run}")
+  expect lines.filter(line => parse_command(line) != parse_command(word)) == []
+}
+
+test "an accent is part of its word, and an emoji that's built on a digit or a letter is a word" {
+  word = each(
+    "cheese\u{301}",
+    "r\u{301}",
+    "1\u{fe0f}\u{20e3}",
+    "1\u{20e3}",
+    "r\u{fe0f}\u{20e3}",
+    "cheese\u{20e3}",
+  )
+
+  mark = each(sample_marks + [""])
+  expect parse_command(each("", "cheese ") + mark + word + mark) == :guess(word)
+  expect parse_command("cheese \u{2139}\u{fe0f}{mark}") is :guess(last) and last != "cheese"
 }
 
 test "reaching out ends the walk, and so does the end of the input" with scenarios {
