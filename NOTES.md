@@ -26,6 +26,8 @@
 14. A hint's letters are the open word's own, in their places, and a later hint at that step never
     shows fewer.
 15. However many hints I take, I keep my tries, and a right guess earns 1 point.
+16. Round a guess, a move, a pronoun or a title, an invisible character or an emoji is read as a `!`
+    would be, unless it's built on a digit or a letter.
 
 ## Other rules that a player would notice
 - The room holds 32 words. None is dodged twice until all have been. Then the walk goes round again
@@ -43,8 +45,11 @@
 - Each step opens its word for three tries, afresh on each lap. It closes when it's guessed, when
   the tries are used up, or at the next step.
 - A guess is the line's last word, in any case and with any punctuation round it. Only the exact
-  word is right. Only spaces divide words, so "the...lamp" is wrong. Symbols and emoji count as
-  punctuation, which on its own isn't a word.
+  word is right. Only spaces divide words, so "the...lamp" is wrong.
+- Symbols, whole emoji and invisible characters count as punctuation, which on its own isn't a word.
+  The invisible ones are Unicode's "default ignorable" characters, so not control characters.
+- An accent is part of its word. An emoji that's built on a digit or a letter, such as 1️⃣ or ℹ️, is a
+  word. A symbol that only pictures one, such as 🅰️, 🆗 or 🔟, is punctuation.
 - A right guess earns 3 points on the first try, 2 on the second and 1 on the third.
 - A step's first hint shows the first letter and a blank for each other one, afresh on each lap.
   Each further hint fills in one more from the left, until only the last is blank, and then repeats

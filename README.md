@@ -55,8 +55,9 @@ again from the first letter.
 
 A move goes by the line's first word, so `touch the chair` reaches out. Any other line is a guess,
 and only its last word counts, in any case and with any punctuation round it, as in
-`Is it the LAMP?`. A line of only punctuation is `help`. Only the exact word is right: a plural, an
-earlier step's word or a repeated mistake costs a try.
+`Is it the LAMP?`. Emoji and invisible characters count as punctuation, but for an emoji such as 1️⃣
+that's built on a digit or a letter. A line of only punctuation is `help`. Only the exact word is
+right: a plural, an earlier step's word or a repeated mistake costs a try.
 
 If any guess or hint counted, a card follows the apology:
 
@@ -97,7 +98,7 @@ Proved, for every walk:
 These rules share two gaps, which are only tested:
 - What you type. The proofs say what a step, a guess, a hint or reaching out does, but not that your
   line is taken for the right one. Nor do they say that a guess or a hint counts exactly once, or
-  that the word that's judged is the one that you typed. REVIEWS.md has emoji that are misread.
+  that the word that's judged is the one that you typed.
 - The wording of the walk, the finale and the card, and how the names and pronouns go into it. It's
   proved that no new couplet appears after the 40th step, so the tests, which read that far, read
   them all.
@@ -121,7 +122,8 @@ Also only tested:
   letter, "missed" and "not tried", the evasions on the card, and whether a game with no points gets
   one.
 - Moves, guesses, pronouns and titles are understood in either case, and with punctuation round
-  them.
+  them. The tests try every invisible character and every emoji picture as that punctuation, and a
+  sample of the emoji that are made of several.
 - A pronoun in either form is kept out of either name, and any other answer is left whole.
 - A seed repeats a route whoever is named, less any words in the names. Runs with no seed take
   different ones.

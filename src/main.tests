@@ -63,6 +63,7 @@ test parse_command {
   "Help me!"           => :help
   "???"                => :help
   "- … -"              => :help
+  "\u{20e3}"           => :help
   "don't reach"        => :guess("reach")
   "- reach"            => :guess("reach")
   "rhubarb"            => :guess("rhubarb")
