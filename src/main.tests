@@ -491,6 +491,21 @@ test "the owner's games with emoji and invisible characters, to the letter" with
   })
 }
 
+test "the owner's games with words that are spelled out, to the letter" with scenarios {
+  with_tool(() => {
+    expect_saved_game(
+      "spelled_out",
+      0,
+      "Sam\nGran\n\nhint\nhint\nhint\ns o u _\ns o u p\ns o u p\ns\nr a t\nS P O O N !\ns please\nreach\n",
+    )
+    expect_saved_game(
+      "still_wrong",
+      11,
+      "Ada (she (mostly))\nGran\n\ncheesé\ncheese 1\u{fe0f}\u{20e3}\nc h e e s e s\nreach\n",
+    )
+  })
+}
+
 test "each line is answered before the next is typed" with scenarios {
   with_tool(() => {
     player = start_command("", has_terminal: true)
