@@ -91,8 +91,35 @@ test "a guess means the same however it's punctuated, and whatever leads up to i
   expect spellings(word).filter(typed => parse_command(lead + typed + trail) != :guess(word)) == []
 }
 
+test "every word can be typed with a space between its letters, however it's punctuated" {
+  word = each(Thing.all).name
+  spaced =
+    word.char_list().map(letter => "{letter}").join(each(" ", "  ", ", ", " - ", "\u{200b} "))
+  (lead, trail) = (each("", "... "), each("", " _", " ❤\u{fe0f}"))
+  expect spellings(spaced).filter(typed => parse_command(lead + typed + trail) != :guess(word))
+    == []
+}
+
+type Letter = u8 where 'a' <= it <= 'z'
+
+test "two or more letters are a guess at what they spell, and never a move" (
+  second: Letter,
+  rest: List<Letter>,
+) {
+  later = "{Char(second)}" + rest.map(letter => " {Char(letter)}").join("")
+  line = "{Char(u8(each(97..=122)))} {later}"
+  expect parse_command(line) == :guess(line.replace(" ", ""))
+}
+
+test "a line spells nothing unless it has two words, and each is a letter from a to z" {
+  expect parse_command(each("s", "s _ _ _", "s please", "s o up", "s o 2", "s é", "s o u\u{301}"))
+    == :step
+  expect parse_command(each("Is it c a t", "c a.t t", "c ä t")) == :guess("t")
+  expect parse_command("h i n t") == :guess("hint")
+}
+
 test "every emoji and invisible character is read as a ! would be, round a guess or a move" {
-  line = each("!", "!cheese!", "Is it ! cheese !", "!hint! please", "! reach")
+  line = each("!", "!cheese!", "Is it ! cheese !", "!hint! please", "! reach", "s! ! !o u p")
   expected = parse_command(line)
   expect all_marks().filter(mark => parse_command(line.replace("!", mark)) != expected) == []
 }
@@ -331,7 +358,7 @@ test "a walk of any length prints just what the model does" with scenarios {
 }
 
 // What a player may type between two steps. A generated guess would seldom be right.
-type Aside = right_word | previous_word | hint | help
+type Aside = right_word | spelled_word | previous_word | hint | help
 
 // A step for each list of asides, and then those asides.
 fn moves_with(asides: [List<Aside>], seed: Int) -> List<Move> {
@@ -343,6 +370,7 @@ fn moves_with(asides: [List<Aside>], seed: Int) -> List<Move> {
     for aside in after_step {
       moves.push(match aside {
         :right_word => :guess(thing)
+        :spelled_word => :spelled(thing)
         :previous_word => :guess(previous)
         :hint => :hint
         :help => :help
@@ -501,7 +529,7 @@ test "the owner's games with words that are spelled out, to the letter" with sce
     expect_saved_game(
       "still_wrong",
       11,
-      "Ada (she (mostly))\nGran\n\ncheesé\ncheese 1\u{fe0f}\u{20e3}\nc h e e s e s\nreach\n",
+      "Ada (she (mostly))\nGran\n\ncheese\u{301}\ncheese 1\u{fe0f}\u{20e3}\nc h e e s e s\nreach\n",
     )
   })
 }

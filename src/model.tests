@@ -7,12 +7,13 @@ import ./scene
 import ./things { Thing }
 import ./walk { Walk }
 
-pub type Move = step | guess(Thing) | hint | help | reach | quit
+pub type Move = step | guess(Thing) | spelled(Thing) | hint | help | reach | quit
 
 pub fn Move.typed(self) -> Text {
   match self {
     :step => "\n"
     :guess(thing) => "{thing.name}\n"
+    :spelled(thing) => thing.name.char_list().map(letter => "{letter}").join(" ") + "\n"
     :hint => "hint\n"
     :help => "help\n"
     :reach => "reach\n"
@@ -71,7 +72,7 @@ const awards: List<Text> = ["1 point", "2 points", "3 points"]
 const regrets: List<Text> = ["Two tries left.", "One try left.", "It will come out in the end."]
 
 fn Puzzle.answer(edit self, move: Move) -> Text {
-  @counted.push(move)
+  @counted.push(if move is :spelled(thing) { :guess(thing) } else { move })
   if move is :hint {
     // There's a letter for each hint so far, but the whole word is never shown.
     letters = @thing.name.char_list().map(letter => "{letter}")
@@ -114,7 +115,7 @@ pub fn transcript(seed: Int, cast: Cast, moves: [Move]) -> Text {
         if dodged.size == 1 { page += invitation }
         if dodged.size % 4 == 0 { page += reminder }
       }
-      :guess(_) | :hint => page += if is_open {
+      :guess(_) | :spelled(_) | :hint => page += if is_open {
         puzzles[puzzles.size - 1].answer(move)
       } else {
         reminder
