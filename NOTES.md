@@ -28,6 +28,7 @@
 15. However many hints I take, I keep my tries, and a right guess earns 1 point.
 16. Round a guess, a move, a pronoun or a title, an invisible character or an emoji is read as a `!`
     would be, unless it's built on a digit or a letter.
+17. The open word, typed with a space between its letters, is a right guess.
 
 ## Other rules that a player would notice
 - The room holds 32 words. None is dodged twice until all have been. Then the walk goes round again
@@ -44,8 +45,10 @@
 - The invitation to guess follows the first step's picture, and no later one.
 - Each step opens its word for three tries, afresh on each lap. It closes when it's guessed, when
   the tries are used up, or at the next step.
-- A guess is the line's last word, in any case and with any punctuation round it. Only the exact
-  word is right. Only spaces divide words, so "the...lamp" is wrong.
+- A line of two or more words, each one letter from a to z, is one guess at what they spell, and
+  never a move. Punctuation counts as in any guess, so `s o u _` is "sou", and `s _ _ _` is `s`.
+- Any other guess is the line's last word, in any case and with any punctuation round it. Only the
+  exact word is right. Only spaces divide words, so "the...lamp" is wrong.
 - Symbols, whole emoji and invisible characters count as punctuation, which on its own isn't a word.
   The invisible ones are Unicode's "default ignorable" characters, so not control characters.
 - An accent is part of its word. An emoji that's built on a digit or a letter, such as 1️⃣ or ℹ️, is a

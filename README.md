@@ -59,6 +59,9 @@ and only its last word counts, in any case and with any punctuation round it, as
 that's built on a digit or a letter. A line of only punctuation is `help`. Only the exact word is
 right: a plural, an earlier step's word or a repeated mistake costs a try.
 
+You can also fill in a hint as it's shown. Two or more single letters, as in `s o u p`, are one
+guess at what they spell, and never a move.
+
 If any guess or hint counted, a card follows the apology:
 
     1. CHEESE, 3 points: elderly milk.
@@ -124,6 +127,7 @@ Also only tested:
 - Moves, guesses, pronouns and titles are understood in either case, and with punctuation round
   them. The tests try every invisible character and every emoji picture as that punctuation, and a
   sample of the emoji that are made of several.
+- Every word can be guessed with spaces between its letters, and no such line is taken for a move.
 - A pronoun in either form is kept out of either name, and any other answer is left whole.
 - A seed repeats a route whoever is named, less any words in the names. Runs with no seed take
   different ones.

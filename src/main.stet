@@ -25,6 +25,9 @@ const taking_aim = "WEARER takes aim at RELATIVE's nose."
 type Command = step | reach | quit | hint | help | guess(word: Text)
 
 fn parse_command(line: Str) -> Command {
+  // This comes before the moves, since "s o u p" begins with one.
+  if typed.spelled_word(line) is some(word) { return :guess(word) }
+
   first_word = typed.first_word(line) else return :step
   match first_word {
     "step" | "s" => :step

@@ -34,6 +34,19 @@ pub fn first_word(line: Str) -> Text? { bare(try unicode.words(line).first()) }
 // Returns the last word, bare, or none if the line has only spaces and punctuation.
 pub fn last_word(line: Str) -> Text? { bare(try unicode.words(without_closing_marks(line)).last()) }
 
+// Reads "s o u p". Returns none unless there are two or more words, and each is one letter.
+pub fn spelled_word(line: Str) -> Text? {
+  var spelled = ""
+  for word in unicode.words(line) {
+    letter = bare(word)
+    if letter.is_empty() { continue }
+    if letter.bytes is not ['a'..='z'] { return none }
+    spelled.add(letter)
+  }
+
+  if spelled.size >= 2 { spelled } else { none }
+}
+
 pub fn without_closing_marks(line: Str) -> Str {
   (words, marks) = unicode.split_suffix_where(line, is_padding)
   if words.is_empty() { return words }
