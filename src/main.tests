@@ -224,6 +224,10 @@ test "it's Sam who doesn't read the book, and not its pages" with scenarios {
   })
 }
 
+test "it's Sam who doesn't ring the bell, and not those who would hear it" with scenarios {
+  with_tool(() => expect_saved_game("bell", 14, "Sam\nGran\n\nb e l l\nreach\n"))
+}
+
 test "a name that ends in a full stop doesn't get a second" with scenarios {
   with_tool(() => {
     printed = run_command("", input: "Tom Jr.\nSammy Davis Jr.\n\n").stdout
