@@ -45,11 +45,30 @@ test misfits {
 // The words that come before "they" in a couplet and end in s, but aren't plural.
 const not_plurals: List<Text> = ["across", "as", "is", "its", "scrapes", "was"]
 
+// Words with no s that "they" can refer to.
+const crowds = """
+  all both few many several everyone everybody somebody someone nobody
+  people folk crowd family men women children feet teeth geese mice
+  """
+
+// "All" is no crowd when it's a length of time.
+const times: List<Text> = ["afternoon", "day", "summer"]
+
+fn is_plural(word: Str, next: Str) -> Bool {
+  if word == "all" and times.has(next) { return false }
+  crowds.words().has(stem(word)) or (stem(word).ends_with("s") and not not_plurals.has(word))
+}
+
 // Returns the plurals that a later "they", "them" or "their" could be taken to mean.
 pub fn rivals_for_they(template: Str) -> List<Text> {
   words = words_of(Cast("Sam, they", "").fill(template))
   last_at = words.find_last_where(word => stem(word) is "they" | "them" | "their") else return []
-  words[..last_at].filter(word => stem(word).ends_with("s") and not not_plurals.has(word))
+  var rivals = List<Text>()
+  for at, word in words[..last_at] {
+    if is_plural(word, words[at + 1]) { rivals.push(word) }
+  }
+
+  rivals
 }
 
 test rivals_for_they {
@@ -58,5 +77,8 @@ test rivals_for_they {
   "The poet's curls! His cuff was near." => ["curls"]
   "He ran from its legs."                => []
   "He saw two sticks, and he'd had it."  => ["sticks"]
+  "All could tell. He ran."              => ["all"]
+  "The people stared. He ran."           => ["people"]
+  "It took all day. He ran."             => []
   "Two sticks! A thumb!"                 => []
 }
