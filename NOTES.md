@@ -75,7 +75,8 @@
 - A move, a pronoun or a title counts in any case, and with any punctuation round it. Quotes round a
   name and its pronoun together are dropped.
 - No couplet has a plural before "they" that could be taken for it, but for the six that are listed
-  in src/couplets.tests, and "A knife! A fork! And soon, they feared". Those seven are kept.
+  in src/couplets.tests, and "A knife! A fork! And soon, they feared". Those seven are kept. So are
+  lists of single things, such as "A cot. A gurgle."
 - Names are kept out of the lines that have to scan. They're in the captions, the finale's last
   words and the apology.
 - A name gets a capital at the start of a line. One that ends in a stop, such as "Tom Jr.", gets no

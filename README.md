@@ -117,8 +117,9 @@ Also only tested:
 - The hair in the picture rises at least every four steps until the 17th, and never falls. The
   disasters come in order of size.
 - The verse suits "she" and "they" as well as "he". The test looks for a leftover "his" or the like,
-  and for a verb that ends in s in the same sentence as "they". Another looks for a plural ending
-  in s before "they" in a couplet, and allows the six that were kept.
+  and for a verb that ends in s in the same sentence as "they". Another looks for a plural before
+  "they" in a couplet, and allows the six that were kept. It knows those that end in s, and a short
+  list of others such as "all".
 - All that a game prints matches a plain model, for generated moves and for walks of up to 70 steps.
   It does for every run of up to four right guesses, wrong ones, hints and helps at a word, too, and
   for nine hints at every word. That covers what `help` shows, that nothing but a hint adds a

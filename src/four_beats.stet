@@ -49,11 +49,8 @@ table four_beats(thing: Thing) -> Couplet {
     "He shrank from knocking on the",
     "optional part of the wall.",
   )
-  :bell    => Couplet(
-    "One ding, one dong, and all could tell.",
-    "He did not ring the dinner",
-    "announcement.",
-  )
+  :bell    =>
+    Couplet("A single ding would break the spell.", "He did not ring the dinner", "announcement.")
   :broom   => Couplet(
     "Its bristly head had brushed the room.",
     "He made a sweep around the",

@@ -24,7 +24,7 @@ strong: pipe played please plinth poached poles pot pram prime pure purred put q
 strong: raised rammed ran rang rat rates reached read reared rest right ring roar roared roll roof
 strong: room rose run said sauce say scrape scrapes shade shake shock shook shot shrank shunned sink
 strong: sit size skin skipped slam slap slates slid slip small smelled smile snare snuffed sock some
-strong: soon soot soup spared spark spat speed split spoon sprang spun squawk squawked squeak
+strong: soon soot soup spared spark spat speed spell split spoon sprang spun squawk squawked squeak
 strong: squeaks stay steam steams sticks still stir stirred stood stoop stop store strings stroked
 strong: struck sun surfed swam swapped sweep sweeps sweet swept swish swoop swung tail tap tat tea
 strong: tell ten thin things thought threw thumb tick time tock tone too took toot top touch toured

@@ -16,8 +16,8 @@ On-ly O-ver OX-tail PAR-rot PEN-du-Lum PLAC-es PLAIN-tive PLUMB-er PO-et POL-ly
 POT-ted POW-dered PRAY-ing PRET-ty pro-CEED-ed PROD-ded PY-lons QUICK-er QUI-et RAB-bits RAT-tle
 REA-son re-FUSED re-LEASED re-MARKED re-MEM-bered re-PEAT-ed RHU-barb RID-dle RING-lets ROCK-ing
 RUN-ny SCAN-dal SCENT-ed SEC-ond SEN-si-ble SER-mon SET-tle SEV-en SEV-en-Ty she SHIM-mied
-Should-n't SHUF-fled SIDE-ways SID-led SI-lence SIL-ver SIZE-a-ble SLEEP-ing SLIP-per SMALL-est
-SOME-thing stam-PED-ed STAN-dard START-ed STEAM-ing STIL-ton STRAW-ber-ry SUM-mer SWEEP-ing TA-ble
-TEETH-ing TEN-foot-long TER-ri-ble the they THICK-er THIR-ty TIP-toed to-MA-to Top-pled TRAIL-ing
-TRAM-pled tu-REEN un-HO-ly up-ON up-STAIRS VER-y VIC-ar VOL-ume WAG-ging WAIT-ed WAL-loped
-WANT-ing WA-ter WED-ding what-EV-er WHIS-tle WIM-ple WIN-dows with-Out Wob-bled WOOD-en
+Should-n't SHUF-fled SIDE-ways SID-led SI-lence SIL-ver SIN-gle SIZE-a-ble SLEEP-ing SLIP-per
+SMALL-est SOME-thing stam-PED-ed STAN-dard START-ed STEAM-ing STIL-ton STRAW-ber-ry SUM-mer
+SWEEP-ing TA-ble TEETH-ing TEN-foot-long TER-ri-ble the they THICK-er THIR-ty TIP-toed to-MA-to
+Top-pled TRAIL-ing TRAM-pled tu-REEN un-HO-ly up-ON up-STAIRS VER-y VIC-ar VOL-ume WAG-ging WAIT-ed
+WAL-loped WANT-ing WA-ter WED-ding what-EV-er WHIS-tle WIM-ple WIN-dows with-Out Wob-bled WOOD-en
