@@ -538,6 +538,13 @@ test "the owner's games with words that are spelled out, to the letter" with sce
   })
 }
 
+test "the owner's game with arrow keys, to the letter" with scenarios {
+  (up, left) = ("\u{1b}[A", "\u{1b}[D")
+  input =
+    "Sam\nGran\n{up}\n\nhint\n{up}\n{up}\nchese{left}{left}e\nreach {left}\nmilk\ncheese\nreach\n"
+  with_tool(() => expect_saved_game("arrow_keys", 11, input))
+}
+
 test "each line is answered before the next is typed" with scenarios {
   with_tool(() => {
     player = start_command("", has_terminal: true)
