@@ -25,6 +25,9 @@ const taking_aim = "WEARER takes aim at RELATIVE's nose."
 type Command = step | reach | quit | hint | help | guess(word: Text)
 
 fn parse_command(line: Str) -> Command {
+  // An arrow key never makes a move or a guess.
+  claim if line.has('\u{1b}') { result == :help }
+
   // This comes before the moves, since "s o u p" begins with one.
   if typed.spelled_word(line) is some(word) { return :guess(word) }
 
@@ -207,6 +210,10 @@ fn play(seed: Int) {
   claim before discharge(_) { last read_command returned :reach and not discharge called }
   claim after read_command(_) returned :reach { discharge called }
   claim before take_step(_, _) { last read_command returned :step and not discharge called }
+
+  // Nor does the score change unless it's asked to, so help changes nothing.
+  claim before Score.guess(_, _) { last read_command returned :guess(_) }
+  claim before Score.hint(_) { last read_command returned :hint }
 
   // Every step that was asked for was shown, and no guess or hint made one. The spark lets out just
   // what those steps dodged.

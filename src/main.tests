@@ -146,6 +146,12 @@ test "an accent is part of its word, and an emoji that's built on a digit or a l
   expect parse_command("cheese \u{2139}\u{fe0f}{mark}") is :guess(last) and last != "cheese"
 }
 
+test "a line with an arrow key in it is help, whatever else is on it" (before: Text, after: Text) {
+  start = each("", "s ", "reach ", "quit ", "hint ", "s o u p ", before)
+  key = "\u{1b}" + each("[A", "[B", "[C", "[D", "OA", "[1;5D", "")
+  expect parse_command(start + key + each("", " cheese", after)) == :help
+}
+
 test "reaching out ends the walk, and so does the end of the input" with scenarios {
   with_tool(() => {
     reached = run_named("--seed 1", "\n\nreach\n\n\n")
@@ -362,7 +368,7 @@ test "a walk of any length prints just what the model does" with scenarios {
 }
 
 // What a player may type between two steps. A generated guess would seldom be right.
-type Aside = right_word | spelled_word | previous_word | hint | help
+type Aside = right_word | spelled_word | previous_word | hint | help | arrow_key
 
 // A step for each list of asides, and then those asides.
 fn moves_with(asides: [List<Aside>], seed: Int) -> List<Move> {
@@ -378,6 +384,7 @@ fn moves_with(asides: [List<Aside>], seed: Int) -> List<Move> {
         :previous_word => :guess(previous)
         :hint => :hint
         :help => :help
+        :arrow_key => :arrow_key(:guess(thing))
       })
     }
 

@@ -7,7 +7,15 @@ import ./scene
 import ./things { Thing }
 import ./walk { Walk }
 
-pub type Move = step | guess(Thing) | spelled(Thing) | hint | help | reach | quit
+pub type Move =
+  | step
+  | guess(Thing)
+  | spelled(Thing)
+  | hint
+  | help
+  | arrow_key(in_line: Move)
+  | reach
+  | quit
 
 pub fn Move.typed(self) -> Text {
   match self {
@@ -16,6 +24,7 @@ pub fn Move.typed(self) -> Text {
     :spelled(thing) => thing.name.char_list().map(letter => "{letter}").join(" ") + "\n"
     :hint => "hint\n"
     :help => "help\n"
+    :arrow_key(move) => "{move.typed().trim()} \u{1b}[D\n"
     :reach => "reach\n"
     :quit => "quit\n"
   }
@@ -120,7 +129,7 @@ pub fn transcript(seed: Int, cast: Cast, moves: [Move]) -> Text {
       } else {
         reminder
       }
-      :help => page += if is_open { reminder + invitation } else { reminder }
+      :help | :arrow_key(_) => page += if is_open { reminder + invitation } else { reminder }
       :reach => break
       :quit => return page
     }
