@@ -29,6 +29,7 @@
 16. Round a guess, a move, a pronoun or a title, an invisible character or an emoji is read as a `!`
     would be, unless it's built on a digit or a letter.
 17. The open word, typed with a space between its letters, is a right guess.
+18. A line with an arrow key in it never changes my walk or my score.
 
 ## Other rules that a player would notice
 - The room holds 32 words. None is dodged twice until all have been. Then the walk goes round again
@@ -60,6 +61,8 @@
   next. A wrong guess or `help` in between changes none of them.
 - With no word open, a guess or a hint brings back the controls, and counts for nothing. `help`, or
   a line of only punctuation, brings back the controls, and then the invitation if a word is open.
+- Any line of the walk with an escape character (U+001B) is `help`, whatever else is on it. The two
+  names aren't lines of the walk.
 - If any guess or hint counted, a card follows the apology, with a row for each step and a score out
   of three for each. A word that wasn't got is "missed" if it had a guess or a hint, and otherwise
   "not tried". A row ends with its evasion as the walk printed it. Quitting prints no card.

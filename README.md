@@ -31,6 +31,9 @@ forms, use a slash: `Ada (she, her)` is read by its last comma, so the name is "
 | `reach` or `r` | put out a finger, and let them all go |
 | `quit` or `q` | leave with nothing said |
 
+Arrow keys neither recall nor edit a line. During the walk, a line with one in it is `help`, so it
+costs nothing, and you can type it again.
+
 The lines tighten at the fifth step and again at the ninth. The disaster is of a new order at the
 fifth, the ninth and the seventeenth. Each run takes a different route, unless you give it a seed:
 
@@ -95,13 +98,16 @@ Proved, for every walk:
 - Each step scores once at most. The card has a row for every step, in order, with its word and just
   the points that the reply gave, and its total is their sum. It never comes before the finale, and
   always follows it if there are any points.
+- A line of the walk with an escape character in it, as an arrow key sends, is `help`, which is
+  never a step, a guess, a hint or the spark. Turning the bytes that you type into that line is only
+  tested.
 - A word that was found in either name is never withheld. Finding it there is only tested.
 - No input makes the program panic. That doesn't cover running out of memory.
 
 These rules share two gaps, which are only tested:
 - What you type. The proofs say what a step, a guess, a hint or reaching out does, but not that your
-  line is taken for the right one. Nor do they say that a guess or a hint counts exactly once, or
-  that the word that's judged is the one that you typed.
+  line is taken for the right one, unless it has an arrow key. Nor do they say that a guess or a
+  hint counts exactly once, or that the word that's judged is the one that you typed.
 - The wording of the walk, the finale and the card, and how the names and pronouns go into it. It's
   proved that no new couplet appears after the 40th step, so the tests, which read that far, read
   them all.
@@ -121,10 +127,10 @@ Also only tested:
   "they" in a couplet, and allows the six that were kept. It knows those that end in s, and a short
   list of others such as "all".
 - All that a game prints matches a plain model, for generated moves and for walks of up to 70 steps.
-  It does for every run of up to four right guesses, wrong ones, hints and helps at a word, too, and
-  for nine hints at every word. That covers what `help` shows, that nothing but a hint adds a
-  letter, "missed" and "not tried", the evasions on the card, and whether a game with no points gets
-  one.
+  It does for every run of up to four right guesses, spelled ones, wrong ones, hints, helps and
+  arrow keys at a word, too, and for nine hints at every word. That covers what `help` shows, that
+  nothing but a hint adds a letter, "missed" and "not tried", the evasions on the card, and whether
+  a game with no points gets one.
 - Moves, guesses, pronouns and titles are understood in either case, and with punctuation round
   them. The tests try every invisible character and every emoji picture as that punctuation, and a
   sample of the emoji that are made of several.

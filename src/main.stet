@@ -19,6 +19,7 @@ Options is cli.Cli { seed as "--seed N" }
 
 const controls = `Press Enter to take a step, or type "reach" to put out a finger.`
 const invitation = `Know the missing word? Type it, or ask for a "hint".`
+const escape = '\u{1b}'  // An arrow key sends this, and then a few letters.
 const steps_between_reminders = 4
 const taking_aim = "WEARER takes aim at RELATIVE's nose."
 
@@ -27,6 +28,8 @@ type Command = step | reach | quit | hint | help | guess(word: Text)
 fn parse_command(line: Str) -> Command {
   // An arrow key never makes a move or a guess.
   claim if line.has('\u{1b}') { result == :help }
+
+  if line.has(escape) { return :help }
 
   // This comes before the moves, since "s o u p" begins with one.
   if typed.spelled_word(line) is some(word) { return :guess(word) }

@@ -64,6 +64,7 @@ test parse_command {
   "???"                => :help
   "- … -"              => :help
   "\u{20e3}"           => :help
+  "\u{1b}[R"           => :help
   "don't reach"        => :guess("reach")
   "- reach"            => :guess("reach")
   "rhubarb"            => :guess("rhubarb")
@@ -80,7 +81,7 @@ test "a move means the same however it's punctuated, and whatever follows it" {
 
 // Reaching out and quitting can't be taken back.
 test "a word that only begins like a move isn't one" {
-  word = each("reaching", "R.I.P.", "r2d2", "Q-tip", "s'pose", "ré", "\u{1b}[R", "hints", "helper")
+  word = each("reaching", "R.I.P.", "r2d2", "Q-tip", "s'pose", "ré", "hints", "helper")
   expect spellings(word).filter(typed => parse_command(typed) is not :guess(_)) == []
   expect spellings("-").filter(typed => parse_command(typed) != :help) == []
 }
