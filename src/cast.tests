@@ -6,13 +6,14 @@ fn wearer_from(answer: Str) -> (Text, Pronoun) {
 }
 
 test wearer_from {
-  "Ada, she"       => ("Ada", :she)
-  "Tom ,He/him"    => ("Tom", :he)
-  "Uncle Jo, they" => ("Uncle Jo", :they)
-  "Sam"            => ("Sam", :they)
-  "Mrs. Pym"       => ("Mrs. Pym", :she)
-  "uncle Ted"      => ("uncle Ted", :he)
-  "Smith, Jr."     => ("Smith, Jr.", :they)
+  "Ada, she"         => ("Ada", :she)
+  "Tom ,He/him"      => ("Tom", :he)
+  "Uncle Jo, they"   => ("Uncle Jo", :they)
+  "Ada (she/(they))" => ("Ada", :she)
+  "Sam"              => ("Sam", :they)
+  "Mrs. Pym"         => ("Mrs. Pym", :she)
+  "uncle Ted"        => ("uncle Ted", :he)
+  "Smith, Jr."       => ("Smith, Jr.", :they)
 }
 
 // Whether the answer gives this name to either person, and this pronoun to the wearer alone.

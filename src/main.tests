@@ -207,6 +207,11 @@ test "a pronoun can be in brackets, and him, her or them will do" with scenarios
   })
 }
 
+test "brackets after a slash go with the pronoun" with scenarios {
+  answers = "Ada (she/her (mostly))\nTed (retired) (he/(they))\n"
+  with_tool(() => expect_saved_game("inner_brackets", 11, "{answers}\nreach\n"))
+}
+
 test "a pronoun with no name goes to the usual person" with scenarios {
   with_tool(() => {
     (answers, pronoun) = each((", he\n", Pronoun.he), (", she\n(they)", Pronoun.she))
