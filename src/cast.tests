@@ -95,6 +95,45 @@ test "all that follows a slash goes with the pronoun before it" {
   expect reads_as("Ada, she/" + each("(they)", " (her)", "her (mostly)"), "Ada", :she)
 }
 
+// What might follow a slash. Its brackets always match.
+type Remark = word(Pronoun) | mostly | comma | slash | space | bracketed(List<Remark>)
+
+fn written(remarks: [Remark]) -> Text {
+  remarks
+    .map(remark => match remark {
+      :word(pronoun) => "{pronoun.name}"
+      :mostly => "mostly"
+      :comma => ","
+      :slash => "/"
+      :space => " "
+      :bracketed(inner) => "({written(inner)})"
+    })
+    .join("")
+}
+
+test "all that's in the last brackets goes with a pronoun and a slash that open them" (
+  pronoun: Pronoun,
+  remarks: List<Remark>,
+) {
+  name = each("Ada", "Ted (retired)", "Ada (he/him)", "Smith, Jo")
+  opening = each(" (", "(", ", (", " ((") + pronoun.name + each("/", " / ")
+  closing = ")".repeat(opening.count("(")) + each("", ".", " :)", " (!) ❤\u{fe0f}")
+  expect reads_as(name + opening + written(remarks) + closing, name, pronoun)
+}
+
+test "inner brackets don't go with a pronoun that has no slash, or doesn't open the last ones" {
+  name = each(
+    "Ada (she (mostly))",
+    "Ada (she (he/him) mostly)",
+    "Ada (xe/her (mostly))",
+    "Ada (she/her (mostly)) Smith",
+    "Ada (she/her (mostly)) (retired)",
+    "Ada (she/her (mostly)",
+  )
+
+  expect reads_as(name, name, :they)
+}
+
 test "what only begins like a pronoun stays in the name" {
   name = each("Ada, Sheriff", "Adam, He-Man", "Ayesha, she who must be obeyed", `"Ada, Jr."`)
   expect reads_as(name, name, :they)
