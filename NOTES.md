@@ -68,6 +68,8 @@
   "not tried". A row ends with its evasion as the walk printed it. Quitting prints no card.
 - Only the last pronoun is taken off, so "Ada, he (she)" is "she", and is called "Ada, he". All that
   follows a slash goes with the pronoun before it, as in "Ada (she/her, they/them)".
+- If the brackets that end an answer open with a pronoun and a slash, all that's in them goes with
+  that pronoun, inner brackets too. "Ada (she (mostly))" has no slash, and is all name.
 - Both answers are read in the same way. The relative's pronoun is taken off, and changes nothing
   else.
 - If no name is left, the wearer is Nigel, who is "he" unless another pronoun was given, and the

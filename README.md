@@ -19,7 +19,9 @@ Name the sock wearer and a relative, or leave them blank for Nigel and Aunt Maud
 end with a pronoun, after its last comma or in round brackets, as in `Ada, she` or
 `Smith, Jo (she/her)`. The pronouns are he, she and they, and him, her and them will do too. Any
 other answer is all name, such as `Smith, Jo`, `Ted (retired)`, `Ada she` or `Ada, xe`. To give two
-forms, use a slash: `Ada (she, her)` is read by its last comma, so the name is "Ada (she". Then:
+forms, use a slash: `Ada (she, her)` is read by its last comma, so the name is "Ada (she".
+Whatever follows the slash in those brackets goes with the pronoun, as in `Ada (she/her (mostly))`.
+Then:
 
 | Type | To |
 |-|-|

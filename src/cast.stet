@@ -36,15 +36,43 @@ fn split_pronoun(answer: Str) -> (Text, Pronoun?) {
   (name, pronoun)
 }
 
+// The start of the answer, as far as the end of any pronoun's word. If the last brackets open with
+// a pronoun and a slash, the rest of them is left out, so that nothing in it is read.
+fn up_to_pronoun(answer: Str) -> Str {
+  if last_brackets_start(answer) is some(start)
+      and answer.slice(start, answer.size) is some(inside) {
+    if inside.cut('/') is (word, some(_)) and parse_pronoun(word) is not none {
+      return typed.without_closing_marks(answer.first_bytes(start + word.size))
+    }
+  }
+
+  typed.without_closing_marks(answer)
+}
+
+// Finds the outermost pair of round brackets that has the answer's last word in it, and returns the
+// position just inside.
+fn last_brackets_start(answer: Str) -> Size? {
+  words_end = typed.without_closing_marks(answer).size
+  var unclosed = List<Size>(), outermost: Size? = none
+  for at, byte in answer.bytes {
+    if byte == '(' { unclosed.push(at + 1) }
+    if byte == ')' and unclosed.pop() is some(start) and start < words_end <= at {
+      outermost = start
+    }
+  }
+
+  outermost
+}
+
 // Reads "Ada, she".
 fn cut_at_comma(answer: Str) -> (Text, Pronoun)? {
-  (name, some(ending)) = typed.without_closing_marks(answer).cut_last(',') else return none
+  (name, some(ending)) = up_to_pronoun(answer).cut_last(',') else return none
   (unquoted(name, answer.trim_prefix("{name},")).trim(), try parse_pronoun(ending))
 }
 
 // Reads "Ada (she)".
 fn cut_at_brackets(answer: Str) -> (Text, Pronoun)? {
-  (before, some(inside)) = typed.without_closing_marks(answer).cut_last('(') else return none
+  (before, some(inside)) = up_to_pronoun(answer).cut_last('(') else return none
   closing = answer.trim_prefix("{before}({inside}")
   if inside.has(')') or not closing.has(')') { return none }
 
