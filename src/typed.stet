@@ -2,7 +2,9 @@
 import unicode
 
 const keycap = '\u{20e3}'
-const emoji_style = '\u{fe0f}'
+
+// A keycap is typed with or without the selector that asks for an emoji.
+const keycap_endings: List<Text> = ["{keycap}", "\u{fe0f}{keycap}"]
 
 // The first and last code of each range. They include the places that are kept for new emoji.
 const pictures: List<Int> =
@@ -52,7 +54,7 @@ pub fn without_closing_marks(line: Str) -> Str {
   if words.is_empty() { return words }
 
   // A keycap on a digit or a letter is part of the word.
-  for cap in ["{keycap}", "{emoji_style}{keycap}"] {
+  for cap in keycap_endings {
     if marks.starts_with(cap) { return line.first_bytes(words.size + cap.size) }
   }
 
