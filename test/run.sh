@@ -38,6 +38,13 @@ expect_count 1 '^  Sam scores 282 out of 9000\.$'
 expect_count 99996 '^It goes: c h e e s _$'
 expect_count 1 '^  Sam scores 1 out of 3\.$'
 
+# Brackets may nest to any depth, and a guess may have any number of emoji after it.
+many() { yes "$1" | head -n 200000 | tr -d '\n'; }
+heart=$(printf '\342\235\244\357\270\217')
+printf 'Ada (she/%sher%s)\nGran\n\n%s\nc h e e s e%s\n' \
+  "$(many '(')" "$(many ')')" "$(many 's ')" "$(many "$heart")" | "$PROGRAM" --seed 11 > out
+expect_count 1 '^  Ada scores 2 out of 3\.$'
+
 # A name needn't be UTF-8.
 printf 'Ad\377a\nGran\n\n' | "$PROGRAM" > out
 expect_count 1 '^  "Sorry," said Ad'
