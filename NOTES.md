@@ -1,9 +1,9 @@
 # Notes
 
 ## Open questions
-- Should enough hints spell out the whole word? Each further hint is to fill in one more letter,
-  but filling in the last would show a dodged word before the spark, against rules 1 and 12. For now
-  the last letter stays blank, so a fourth hint at the bust gives `b u s _` again.
+- Should `s _ _ _` be a guess? Blanks are punctuation, so that line has just one word, `s`, and
+  spells nothing. For now it takes a step, as `s !` does, so typing back the first hint at the soup
+  or the spoon loses the word.
 
 ## Rules that must always hold
 1. I never see a dodged word before the spark, not even inside a longer word or a name.
@@ -24,7 +24,7 @@
 13. Each step scores once at most. The card gives every step, in order, just the points that I was
     told, and its total is their sum.
 14. A hint's letters are the open word's own, in their places, and a later hint at that step never
-    shows fewer.
+    shows fewer. Its last letter always stays blank.
 15. However many hints I take, I keep my tries, and a right guess earns 1 point.
 16. Round a guess, a move, a pronoun or a title, an invisible character or an emoji is read as a `!`
     would be, unless it's built on a digit or a letter.
@@ -77,8 +77,12 @@
 - A wearer with no pronoun is "they", unless the name begins with one of these titles. He: Mr, Sir,
   Lord, Uncle, Dad, Daddy, Father, Grandpa, Grandad, Granddad. She: Mrs, Ms, Miss, Lady, Aunt,
   Auntie, Aunty, Mum, Mummy, Mom, Mother, Gran, Granny, Grannie, Grandma, Nana.
-- A move, a pronoun or a title counts in any case, and with any punctuation round it. Quotes round a
-  name and its pronoun together are dropped.
+- A move, a pronoun or a title counts in any case, and with any punctuation round it. But a title
+  isn't seen after a full stop, or after punctuation on its own, so "...Mum" and "! Mum" are "they".
+- Four pairs of quotes are dropped from round a name and its pronoun together: `"…"`, `'…'`, `“…”`
+  and `‘…’`. Any other pair leaves its first half in the name, so `«Ada, she»` is called `«Ada`.
+  Quotes that are placed otherwise can leave half a pair too: `"Ada," she` is called `"Ada`, and
+  `"Big" Al (he/"they")` is called `Big" Al`.
 - No couplet has a plural before "they" that could be taken for it, but for the six that are listed
   in src/couplets.tests, and "A knife! A fork! And soon, they feared". Those seven are kept. So are
   lists of single things, such as "A cot. A gurgle."

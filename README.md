@@ -135,7 +135,7 @@ Also only tested:
   a game with no points gets one.
 - Moves, guesses, pronouns and titles are understood in either case, and with punctuation round
   them. The tests try every invisible character and every emoji picture as that punctuation, and a
-  sample of the emoji that are made of several.
+  sample of the emoji that are made of several. NOTES.md gives the limits for titles and quotes.
 - Every word can be guessed with spaces between its letters, and no such line is taken for a move.
 - A pronoun in either form is kept out of either name, and any other answer is left whole.
 - A seed repeats a route whoever is named, less any words in the names. Runs with no seed take
