@@ -101,15 +101,15 @@ Proved, for every walk:
   the points that the reply gave, and its total is their sum. It never comes before the finale, and
   always follows it if there are any points.
 - A line of the walk with an escape character in it, as an arrow key sends, is `help`, which is
-  never a step, a guess, a hint or the spark. Turning the bytes that you type into that line is only
-  tested.
+  never a step, a guess, a hint or the spark. Reading the line, and passing on what it means, is
+  only tested.
 - A word that was found in either name is never withheld. Finding it there is only tested.
 - No input makes the program panic. That doesn't cover running out of memory.
 
 These rules share two gaps, which are only tested:
 - What you type. The proofs say what a step, a guess, a hint or reaching out does, but not that your
-  line is taken for the right one, unless it has an arrow key. Nor do they say that a guess or a
-  hint counts exactly once, or that the word that's judged is the one that you typed.
+  line is taken for the right one. Nor do they say that a guess or a hint counts exactly once, or
+  that the word that's judged is the one that you typed.
 - The wording of the walk, the finale and the card, and how the names and pronouns go into it. It's
   proved that no new couplet appears after the 40th step, so the tests, which read that far, read
   them all.
