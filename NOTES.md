@@ -1,9 +1,7 @@
 # Notes
 
 ## Open questions
-- Should `s _ _ _` be a guess? Blanks are punctuation, so that line has just one word, `s`, and
-  spells nothing. For now it takes a step, as `s !` does, so typing back the first hint at the soup
-  or the spoon loses the word.
+None.
 
 ## Rules that must always hold
 1. I never see a dodged word before the spark, not even inside a longer word or a name.
@@ -47,7 +45,8 @@
 - Each step opens its word for three tries, afresh on each lap. It closes when it's guessed, when
   the tries are used up, or at the next step.
 - A line of two or more words, each one letter from a to z, is one guess at what they spell, and
-  never a move. Punctuation counts as in any guess, so `s o u _` is "sou", and `s _ _ _` is `s`.
+  never a move. Blanks are punctuation, so `s o u _` is "sou". `s _ _ _` has the one word `s`, so it
+  takes a step.
 - Any other guess is the line's last word, in any case and with any punctuation round it. Only the
   exact word is right. Only spaces divide words, so "the...lamp" is wrong.
 - Symbols, whole emoji and invisible characters count as punctuation, which on its own isn't a word.
