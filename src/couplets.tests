@@ -2,7 +2,7 @@ import ./cast { Cast, Pronoun }
 import ./grammar { misfits, rivals_for_they }
 import ./prosody { iambic, last_word, rhymes, stumble, words_of }
 
-test "the spec's own couplet" {
+test "a couplet heads for its rhyme, and swerves after three dots" {
   expect dodging(:cat, 1).lines()
     == ["He slid one foot beyond the mat,", "and very nearly brushed the... household mammal."]
 }

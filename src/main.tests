@@ -6,7 +6,7 @@ import ./prosody { verse_faults }
 import ./things { Thing }
 import ./typing { all_marks, sample_marks, spellings }
 
-fn with_tool(session: fn()) { scenarios.run(main, autostart: false, session) }
+pub fn with_tool(session: fn()) { scenarios.run(main, autostart: false, session) }
 
 // Names the two people, and then types the moves.
 fn run_named(arguments: Str, moves: Str) -> CommandResult {
@@ -207,11 +207,6 @@ test "a pronoun can be in brackets, and him, her or them will do" with scenarios
   })
 }
 
-test "brackets after a slash go with the pronoun" with scenarios {
-  answers = "Ada (she/her (mostly))\nTed (retired) (he/(they))\n"
-  with_tool(() => expect_saved_game("inner_brackets", 11, "{answers}\nreach\n"))
-}
-
 test "a pronoun with no name goes to the usual person" with scenarios {
   with_tool(() => {
     (answers, pronoun) = each((", he\n", Pronoun.he), (", she\n(they)", Pronoun.she))
@@ -234,10 +229,6 @@ test "it's Sam who doesn't read the book, and not its pages" with scenarios {
     printed = run_command("--seed 11", input: "Sam\n\n" + "\n".repeat(6)).stdout
     expect printed.contains("  Its final chapter shook.\n  They did not read the... er, the film,")
   })
-}
-
-test "it's Sam who doesn't ring the bell, and not those who would hear it" with scenarios {
-  with_tool(() => expect_saved_game("bell", 14, "Sam\nGran\n\nb e l l\nreach\n"))
 }
 
 test "a name that ends in a full stop doesn't get a second" with scenarios {
@@ -451,111 +442,6 @@ test "the finale scans and rhymes as it's printed, with a couplet for each word"
     expect verse.size % 2 == 0 and verse.size >= 4 + 2 * steps
     expect verse_faults(verse).join("\n") == ""
   })
-}
-
-const two_steps: [u8] = embed "../test/two_steps.txt"
-
-test "the README's game, to the letter" with scenarios {
-  with_tool(() => expect run_named("--seed 3", "\n\nreach\n").stdout == two_steps.utf8_lossy())
-}
-
-const games = embed "../test/games/"
-
-fn expect_saved_game(name: Str, seed: Int, input: Str) {
-  (_, expected) = games.first_where(game => game.0 == "{name}.txt") else panic("no such game")
-  expect run_command("--seed {seed}", input: input)
-    == CommandResult { exit_code: 0, stdout: expected.utf8_lossy() }
-}
-
-test "the owner's games of guesses, hints and help, to the letter" with scenarios {
-  all_but_two =
-    Thing.all.filter(thing => thing is not :cheese | :chair).map(thing => thing.name).join(" ")
-  with_tool(() => {
-    (name, seed, input) = each(
-      (
-        "every_outcome",
-        11,
-        "Sam\nGran\n\ncheese\n\ncheese\nstool\nIs it the CHAIR ?\n\nhint\n\nreach\n",
-      ),
-      (
-        "closed_words",
-        3,
-        "Ada, she\nUncle Ted\n\npriest\nvicars\npriest\nvicar\nhint\nhelp\n\nfish or cat\n\"Fish!\"\nfish\nhint\nr\n",
-      ),
-      ("hints", 7, "the lodger\n\n\nHint, please\nhint\nhelp\n???\nbaby\n\nhat\nhint\ncap\nwig\n"),
-      ("nothing_counted", 3, "\n\nvicar\nhint\nhelp\n\nhelp\n...\nreach\n"),
-      ("quitting", 11, "Sam\n\n\ncheese\n\nhint\nquit\n"),
-      ("moves_come_first", 11, "Sam\n\n\nstep on the cheese\ntouch the chair\n"),
-      ("thirteen_steps", 0, "Ada (she)\nGran\n\n\n\n\n\n\n\n\ngoose\n\n\n\n\n\ntiger\nreach\n"),
-      (
-        "second_lap",
-        11,
-        "Sam\n{all_but_two}\n\nhint\ncheese\n\na\nb\nc\n\ncheese\n\nchair\nreach\n",
-      ),
-      ("four_hints", 11, "Sam\nGran\n\nhint\nhint\nhint\nhint\ncheese\nreach\n"),
-      (
-        "hints_between_guesses",
-        3,
-        "Ada, she\nUncle Ted\n\nhint\npriest\nHINT!\nhelp\n???\nparson\nHint, please\nvicar\nhint\n\nhint\nhint\nhint\nreach\n",
-      ),
-      (
-        "hints_start_again",
-        11,
-        "Sam\nGran\nhint\nhint\n\nhint\nhint\nhint\n\nhint\nchair\n\ndoor\n",
-      ),
-      (
-        "hints_at_a_closed_word",
-        0,
-        "Tom, he\n\n\nhint\nhint\nstew\nbroth\ngravy\nhint\nhint\n\nhint\nhint\nquit\n",
-      ),
-      (
-        "hints_on_a_second_lap",
-        11,
-        "Sam\n{all_but_two}\n\nhint\nhint\nhint\n\n\nhint\nhint\ncheese\nreach\n",
-      ),
-      ("marks_before_a_move", 5, "Sam\nGran\n\n\n- reach\n... hint\nhint\nhint\ngoose\nreach\n"),
-    )
-
-    expect_saved_game(name, seed, input)
-  })
-}
-
-test "the owner's games with emoji and invisible characters, to the letter" with scenarios {
-  with_tool(() => {
-    (name, input) = each(
-      (
-        "emoji_round_guesses",
-        "Sam\nGran\n\ncheese ❤\u{fe0f}\n\n🤷\u{200d}♀\u{fe0f}\nhint‼\u{fe0f}\nchair\u{200b}\n\n"
-          + "\u{200e}door👨\u{200d}🍳\nzap⚡\u{fe0f}\n",
-      ),
-      ("emoji_after_pronouns", "Ada (she/her) 🏳\u{fe0f}\u{200d}🌈\nGran, she ❤\u{fe0f}\n\nreach\n"),
-      ("emoji_after_a_title", "Mum❤\u{fe0f}\nTed (he)\u{200b}\n\nreach\n"),
-    )
-
-    expect_saved_game(name, 11, input)
-  })
-}
-
-test "the owner's games with words that are spelled out, to the letter" with scenarios {
-  with_tool(() => {
-    expect_saved_game(
-      "spelled_out",
-      0,
-      "Sam\nGran\n\nhint\nhint\nhint\ns o u _\ns o u p\ns o u p\ns\nr a t\nS P O O N !\ns please\nreach\n",
-    )
-    expect_saved_game(
-      "still_wrong",
-      11,
-      "Ada (she (mostly))\nGran\n\ncheese\u{301}\ncheese 1\u{fe0f}\u{20e3}\nc h e e s e s\nreach\n",
-    )
-  })
-}
-
-test "the owner's game with arrow keys, to the letter" with scenarios {
-  (up, left) = ("\u{1b}[A", "\u{1b}[D")
-  input =
-    "Sam\nGran\n{up}\n\nhint\n{up}\n{up}\nchese{left}{left}e\nreach {left}\nmilk\ncheese\nreach\n"
-  with_tool(() => expect_saved_game("arrow_keys", 11, input))
 }
 
 test "each line is answered before the next is typed" with scenarios {

@@ -92,7 +92,7 @@ test "no reply or hint has any of the words in it" {
   expect Thing.all.filter(other => shown.contains(other.name)) == []
 }
 
-test "the ticket's own card" {
+test "the card says how each step went, and gives the total" {
   var score = opened([:cheese])
   _ = score.guess("cheese")
   score.open(:chair)

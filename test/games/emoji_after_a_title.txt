@@ -1,13 +1,18 @@
+# An emoji doesn't hide a title, and an invisible character doesn't hide a pronoun.
+$ rhyme --seed 11
 THE RHYME BUILDS UP
 
 Who is wearing the socks? (Just a name, or as in "Ada, she".)
+> Mum❤\u{fe0f}
 And which unsuspecting relative is at the far end of the room?
+> Ted (he)\u{200b}
 
       ___     Mum❤️ stands at the edge of the carpet, in new wool socks.
      (-_-)    Ted suspects nothing.
     (_| |_)
 
 Press Enter to take a step, or type "reach" to put out a finger.
+>
   A whiff of Stilton reached her knees.
   She held her nose, and passed the... elderly milk.
 
@@ -16,6 +21,7 @@ Press Enter to take a step, or type "reach" to put out a finger.
     (_| |_) *
 
 Know the missing word? Type it, or ask for a "hint".
+> reach
   Mum❤️ takes aim at Ted's nose.
 
   ZAP!

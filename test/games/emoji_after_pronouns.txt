@@ -1,13 +1,18 @@
+# An emoji after a pronoun is taken off the name with it.
+$ rhyme --seed 11
 THE RHYME BUILDS UP
 
 Who is wearing the socks? (Just a name, or as in "Ada, she".)
+> Ada (she/her) 🏳\u{fe0f}\u{200d}🌈
 And which unsuspecting relative is at the far end of the room?
+> Gran, she ❤\u{fe0f}
 
       ___     Ada stands at the edge of the carpet, in new wool socks.
      (-_-)    Gran suspects nothing.
     (_| |_)
 
 Press Enter to take a step, or type "reach" to put out a finger.
+>
   A whiff of Stilton reached her knees.
   She held her nose, and passed the... elderly milk.
 
@@ -16,6 +21,7 @@ Press Enter to take a step, or type "reach" to put out a finger.
     (_| |_) *
 
 Know the missing word? Type it, or ask for a "hint".
+> reach
   Ada takes aim at Gran's nose.
 
   ZAP!

@@ -1,13 +1,18 @@
+# Emoji and invisible characters round a guess or a move are punctuation, and on their own are help.
+$ rhyme --seed 11
 THE RHYME BUILDS UP
 
 Who is wearing the socks? (Just a name, or as in "Ada, she".)
+> Sam
 And which unsuspecting relative is at the far end of the room?
+> Gran
 
       ___     Sam stands at the edge of the carpet, in new wool socks.
      (-_-)    Gran suspects nothing.
     (_| |_)
 
 Press Enter to take a step, or type "reach" to put out a finger.
+>
   A whiff of Stilton reached their knees.
   They held their nose, and passed the... elderly milk.
 
@@ -16,7 +21,9 @@ Press Enter to take a step, or type "reach" to put out a finger.
     (_| |_) *
 
 Know the missing word? Type it, or ask for a "hint".
+> cheese ❤\u{fe0f}
 Yes! But don't say it. 3 points.
+>
   They longed to sit, but did not dare,
   and tiptoed round the rocking... apparatus for sitting.
 
@@ -24,10 +31,14 @@ Yes! But don't say it. 3 points.
      (._.)    Gran considers seven across.
     (_| |_) * *
 
+> 🤷\u{200d}♀\u{fe0f}
 Press Enter to take a step, or type "reach" to put out a finger.
 Know the missing word? Type it, or ask for a "hint".
+> hint‼\u{fe0f}
 It goes: c _ _ _ _
+> chair\u{200b}
 Yes! But don't say it. 1 point.
+>
   A hinge creaked out across the floor.
   They shrank from knocking on the... optional part of the wall.
 
@@ -35,7 +46,9 @@ Yes! But don't say it. 1 point.
      (._.)    Gran selects a biscuit.
     (_| |_) * * *
 
+> \u{200e}door👨\u{200d}🍳
 Yes! But don't say it. 3 points.
+> zap⚡\u{fe0f}
   Sam takes aim at Gran's nose.
 
   ZZZAP!

@@ -1,13 +1,18 @@
+# A wrong guess or help between two hints neither adds a letter nor takes one away.
+$ rhyme --seed 3
 THE RHYME BUILDS UP
 
 Who is wearing the socks? (Just a name, or as in "Ada, she".)
+> Ada, she
 And which unsuspecting relative is at the far end of the room?
+> Uncle Ted
 
       ___     Ada stands at the edge of the carpet, in new wool socks.
      (-_-)    Uncle Ted suspects nothing.
     (_| |_)
 
 Press Enter to take a step, or type "reach" to put out a finger.
+>
   She smelled a sermon, shuffled quicker,
   and only just got round the... local branch of the Church of England.
 
@@ -16,17 +21,27 @@ Press Enter to take a step, or type "reach" to put out a finger.
     (_| |_) *
 
 Know the missing word? Type it, or ask for a "hint".
+> hint
 It goes: v _ _ _ _
+> priest
 Not that. Two tries left.
+> HINT!
 It goes: v i _ _ _
+> help
 Press Enter to take a step, or type "reach" to put out a finger.
 Know the missing word? Type it, or ask for a "hint".
+> ???
 Press Enter to take a step, or type "reach" to put out a finger.
 Know the missing word? Type it, or ask for a "hint".
+> parson
 Not that. One try left.
+> Hint, please
 It goes: v i c _ _
+> vicar
 Yes! But don't say it. 1 point.
+> hint
 Press Enter to take a step, or type "reach" to put out a finger.
+>
   A bowl of bubbles gave a swish.
   She veered, for fear she'd fry the... small wet lodger.
 
@@ -34,9 +49,13 @@ Press Enter to take a step, or type "reach" to put out a finger.
      (._.)    Uncle Ted considers seven across.
     (_| |_) * *
 
+> hint
 It goes: f _ _ _
+> hint
 It goes: f i _ _
+> hint
 It goes: f i s _
+> reach
   Ada takes aim at Uncle Ted's nose.
 
   ZZAP!

@@ -1,13 +1,18 @@
+# The relative's name leaves only two words. Hints start afresh when one comes round again.
+$ rhyme --seed 11
 THE RHYME BUILDS UP
 
 Who is wearing the socks? (Just a name, or as in "Ada, she".)
+> Sam
 And which unsuspecting relative is at the far end of the room?
+> cat lamp vicar clock dog cake parrot kettle door bell broom mouse fish custard table phone drum spoon fiddle baby plumber book goose flute bust fern candle nun soup wig
 
       ___     Sam stands at the edge of the carpet, in new wool socks.
      (-_-)    Cat lamp vicar clock dog cake parrot kettle door bell broom mouse fish custard table phone drum spoon fiddle baby plumber book goose flute bust fern candle nun soup wig suspects nothing.
     (_| |_)
 
 Press Enter to take a step, or type "reach" to put out a finger.
+>
   A whiff of Stilton reached their knees.
   They held their nose, and passed the... elderly milk.
 
@@ -16,9 +21,13 @@ Press Enter to take a step, or type "reach" to put out a finger.
     (_| |_) *
 
 Know the missing word? Type it, or ask for a "hint".
+> hint
 It goes: c _ _ _ _ _
+> hint
 It goes: c h _ _ _ _
+> hint
 It goes: c h e _ _ _
+>
   They longed to sit, but did not dare,
   and tiptoed round the rocking... apparatus for sitting.
 
@@ -26,6 +35,7 @@ It goes: c h e _ _ _
      (._.)    Cat lamp vicar clock dog cake parrot kettle door bell broom mouse fish custard table phone drum spoon fiddle baby plumber book goose flute bust fern candle nun soup wig considers seven across.
     (_| |_) * *
 
+>
   A whiff of Stilton reached their knees.
   They held their nose, and passed the... elderly milk.
 
@@ -33,9 +43,13 @@ It goes: c h e _ _ _
      (._.)    Cat lamp vicar clock dog cake parrot kettle door bell broom mouse fish custard table phone drum spoon fiddle baby plumber book goose flute bust fern candle nun soup wig selects a biscuit.
     (_| |_) * * *
 
+> hint
 It goes: c _ _ _ _ _
+> hint
 It goes: c h _ _ _ _
+> cheese
 Yes! But don't say it. 1 point.
+> reach
   Sam takes aim at cat lamp vicar clock dog cake parrot kettle door bell broom mouse fish custard table phone drum spoon fiddle baby plumber book goose flute bust fern candle nun soup wig's nose.
 
   ZZZAP!

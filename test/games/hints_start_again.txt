@@ -1,15 +1,22 @@
+# Each step's hints start again from the first letter, and those before the first step don't count.
+$ rhyme --seed 11
 THE RHYME BUILDS UP
 
 Who is wearing the socks? (Just a name, or as in "Ada, she".)
+> Sam
 And which unsuspecting relative is at the far end of the room?
+> Gran
 
       ___     Sam stands at the edge of the carpet, in new wool socks.
      (-_-)    Gran suspects nothing.
     (_| |_)
 
 Press Enter to take a step, or type "reach" to put out a finger.
+> hint
 Press Enter to take a step, or type "reach" to put out a finger.
+> hint
 Press Enter to take a step, or type "reach" to put out a finger.
+>
   A whiff of Stilton reached their knees.
   They held their nose, and passed the... elderly milk.
 
@@ -18,9 +25,13 @@ Press Enter to take a step, or type "reach" to put out a finger.
     (_| |_) *
 
 Know the missing word? Type it, or ask for a "hint".
+> hint
 It goes: c _ _ _ _ _
+> hint
 It goes: c h _ _ _ _
+> hint
 It goes: c h e _ _ _
+>
   They longed to sit, but did not dare,
   and tiptoed round the rocking... apparatus for sitting.
 
@@ -28,8 +39,11 @@ It goes: c h e _ _ _
      (._.)    Gran considers seven across.
     (_| |_) * *
 
+> hint
 It goes: c _ _ _ _
+> chair
 Yes! But don't say it. 1 point.
+>
   A hinge creaked out across the floor.
   They shrank from knocking on the... optional part of the wall.
 
@@ -37,6 +51,7 @@ Yes! But don't say it. 1 point.
      (._.)    Gran selects a biscuit.
     (_| |_) * * *
 
+> door
 Yes! But don't say it. 3 points.
   Sam takes aim at Gran's nose.
 

@@ -1,13 +1,18 @@
+# A line that begins with punctuation on its own is a guess, and not a move.
+$ rhyme --seed 5
 THE RHYME BUILDS UP
 
 Who is wearing the socks? (Just a name, or as in "Ada, she".)
+> Sam
 And which unsuspecting relative is at the far end of the room?
+> Gran
 
       ___     Sam stands at the edge of the carpet, in new wool socks.
      (-_-)    Gran suspects nothing.
     (_| |_)
 
 Press Enter to take a step, or type "reach" to put out a finger.
+>
   A wimple! But they must not run.
   They bowed, and inched around the... woman of regular habits.
 
@@ -16,6 +21,7 @@ Press Enter to take a step, or type "reach" to put out a finger.
     (_| |_) *
 
 Know the missing word? Type it, or ask for a "hint".
+>
   A honk! Some fool had let it loose.
   They took a gander at the... extended duck.
 
@@ -23,11 +29,17 @@ Know the missing word? Type it, or ask for a "hint".
      (._.)    Gran considers seven across.
     (_| |_) * *
 
+> - reach
 Not that. Two tries left.
+> ... hint
 Not that. One try left.
+> hint
 It goes: g _ _ _ _
+> hint
 It goes: g o _ _ _
+> goose
 Yes! But don't say it. 1 point.
+> reach
   Sam takes aim at Gran's nose.
 
   ZZAP!

@@ -1,13 +1,18 @@
+# The card has a word got on the first try, one got on the third, one missed and one not tried.
+$ rhyme --seed 11
 THE RHYME BUILDS UP
 
 Who is wearing the socks? (Just a name, or as in "Ada, she".)
+> Sam
 And which unsuspecting relative is at the far end of the room?
+> Gran
 
       ___     Sam stands at the edge of the carpet, in new wool socks.
      (-_-)    Gran suspects nothing.
     (_| |_)
 
 Press Enter to take a step, or type "reach" to put out a finger.
+>
   A whiff of Stilton reached their knees.
   They held their nose, and passed the... elderly milk.
 
@@ -16,7 +21,9 @@ Press Enter to take a step, or type "reach" to put out a finger.
     (_| |_) *
 
 Know the missing word? Type it, or ask for a "hint".
+> cheese
 Yes! But don't say it. 3 points.
+>
   They longed to sit, but did not dare,
   and tiptoed round the rocking... apparatus for sitting.
 
@@ -24,9 +31,13 @@ Yes! But don't say it. 3 points.
      (._.)    Gran considers seven across.
     (_| |_) * *
 
+> cheese
 Not that. Two tries left.
+> stool
 Not that. One try left.
+> Is it the CHAIR ?
 Yes! But don't say it. 1 point.
+>
   A hinge creaked out across the floor.
   They shrank from knocking on the... optional part of the wall.
 
@@ -34,7 +45,9 @@ Yes! But don't say it. 1 point.
      (._.)    Gran selects a biscuit.
     (_| |_) * * *
 
+> hint
 It goes: d _ _ _
+>
   A pendulum swung past their sock.
   They held their breath, and missed the... cupboard where the time is kept.
 
@@ -43,6 +56,7 @@ It goes: d _ _ _
     (_| |_) * * * *
 
 Press Enter to take a step, or type "reach" to put out a finger.
+> reach
   Sam takes aim at Gran's nose.
 
   ZZZZAP!

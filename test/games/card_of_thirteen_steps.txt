@@ -1,13 +1,18 @@
+# Each row of the card ends with its evasion as the walk printed it, however desperate that was.
+$ rhyme --seed 0
 THE RHYME BUILDS UP
 
 Who is wearing the socks? (Just a name, or as in "Ada, she".)
+> Ada (she)
 And which unsuspecting relative is at the far end of the room?
+> Gran
 
       ___     Ada stands at the edge of the carpet, in new wool socks.
      (-_-)    Gran suspects nothing.
     (_| |_)
 
 Press Enter to take a step, or type "reach" to put out a finger.
+>
   A full tureen! She looped the loop
   to miss a quart of oxtail... beverage with things in it.
 
@@ -16,6 +21,7 @@ Press Enter to take a step, or type "reach" to put out a finger.
     (_| |_) *
 
 Know the missing word? Type it, or ask for a "hint".
+>
   It stirred the tea all afternoon.
   She did not stir the silver... bowl on a stalk.
 
@@ -23,6 +29,7 @@ Know the missing word? Type it, or ask for a "hint".
      (._.)    Gran considers seven across.
     (_| |_) * *
 
+>
   The icing gave a little shake.
   She curved around the birthday... arrangement of flour.
 
@@ -30,6 +37,7 @@ Know the missing word? Type it, or ask for a "hint".
      (._.)    Gran selects a biscuit.
     (_| |_) * * *
 
+>
   A rat-a-tat? She tucked her thumb
   well in, and did not beat the... hollow end of the orchestra.
 
@@ -38,6 +46,7 @@ Know the missing word? Type it, or ask for a "hint".
     (_| |_) * * * *
 
 Press Enter to take a step, or type "reach" to put out a finger.
+>
   A cushion! Sit? Not there!
   She shunned the easy... er, the bottom shelf.
 
@@ -45,6 +54,7 @@ Press Enter to take a step, or type "reach" to put out a finger.
      (o_o)    Gran thinks it may be going to thunder.
     (_| |_) * * * * *
 
+>
   A knob! A latch! What's more,
   a knocker on the... the, um, the wall that comes and goes.
 
@@ -52,6 +62,7 @@ Press Enter to take a step, or type "reach" to put out a finger.
      (o_o)    Gran remarks on how peaceful it is.
     (_| |_) * * * * * *
 
+>
   The rhubarb had her flustered,
   all drowned in lumpy... um, in lumpy yellow weather.
 
@@ -59,6 +70,7 @@ Press Enter to take a step, or type "reach" to put out a finger.
      (o_o)    Gran wonders if somebody is frying something.
     (_| |_) * * * * * * *
 
+>
   It hissed. She begged a truce,
   and nearly cooked her... um, her Christmas poultry.
 
@@ -67,7 +79,9 @@ Press Enter to take a step, or type "reach" to put out a finger.
     (_| |_) * * * * * * * *
 
 Press Enter to take a step, or type "reach" to put out a finger.
+> goose
 Yes! But don't say it. 3 points.
+>
   A trill! A toot!
   Don't blow the... STICK WITH HOLES IN!
 
@@ -76,6 +90,7 @@ Yes! But don't say it. 3 points.
      (O_O)    Gran pours a very full cup of tea.
     (_| |_) * * * * * * * * *
 
+>
   Four legs! A cable!
   The kitchen... FLOOR ON STILTS!
 
@@ -84,6 +99,7 @@ Yes! But don't say it. 3 points.
      (O_O)    Gran blames the radio.
     (_| |_) * * * * * * * * * *
 
+>
   Ring, ring! That tone!
   Hang up the... EAR APPLIANCE!
 
@@ -92,6 +108,7 @@ Yes! But don't say it. 3 points.
      (O_O)    Gran puts both feet in a nice bowl of water.
     (_| |_) * * * * * * * * * * *
 
+>
   A wimple! Run!
   A flying... HOLY PENGUIN!
 
@@ -101,6 +118,7 @@ Yes! But don't say it. 3 points.
     (_| |_) * * * * * * * * * * * *
 
 Press Enter to take a step, or type "reach" to put out a finger.
+>
   Meow! It spat!
   Look out! The... MERCY! SMALL FURIOUS TIGER!
 
@@ -109,7 +127,9 @@ Press Enter to take a step, or type "reach" to put out a finger.
      (O~O)    Gran has never liked surprises.
     (_| |_) * * * * * * * * * * * * *
 
+> tiger
 Not that. Two tries left.
+> reach
   Ada takes aim at Gran's nose.
 
   ZZZZZZZZZZZZZAP!

@@ -1,13 +1,18 @@
+# Quitting prints no finale and no card, even with points to show.
+$ rhyme --seed 11
 THE RHYME BUILDS UP
 
 Who is wearing the socks? (Just a name, or as in "Ada, she".)
+> Sam
 And which unsuspecting relative is at the far end of the room?
+>
 
       ___     Sam stands at the edge of the carpet, in new wool socks.
      (-_-)    Aunt Maud suspects nothing.
     (_| |_)
 
 Press Enter to take a step, or type "reach" to put out a finger.
+>
   A whiff of Stilton reached their knees.
   They held their nose, and passed the... elderly milk.
 
@@ -16,6 +21,9 @@ Press Enter to take a step, or type "reach" to put out a finger.
     (_| |_) *
 
 Know the missing word? Type it, or ask for a "hint".
+> cheese
+Yes! But don't say it. 3 points.
+>
   They longed to sit, but did not dare,
   and tiptoed round the rocking... apparatus for sitting.
 
@@ -23,19 +31,6 @@ Know the missing word? Type it, or ask for a "hint".
      (._.)    Aunt Maud considers seven across.
     (_| |_) * *
 
-  Sam takes aim at Aunt Maud's nose.
-
-  ZZAP!
-
-  Then they put out a finger, as if for a lark,
-  and there hopped from that innocent nose a small spark,
-  and the spark shot off sideways and went for the CHEESE,
-  which released a green fog that brought flies to their knees,
-  and the cheese, which was runny, ran into the CHAIR,
-  which reared up on two legs and took off through the air,
-  and the chair did a cartwheel and flattened the tray,
-  and the tea left its cups and went all the one way:
-      over Aunt Maud.
-
-  "Sorry," said Sam. "It's the socks."
-
+> hint
+It goes: c _ _ _ _
+> quit

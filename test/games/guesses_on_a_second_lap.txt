@@ -1,13 +1,18 @@
+# The relative's name leaves only two words. Each has three fresh tries when it comes round again.
+$ rhyme --seed 11
 THE RHYME BUILDS UP
 
 Who is wearing the socks? (Just a name, or as in "Ada, she".)
+> Sam
 And which unsuspecting relative is at the far end of the room?
+> cat lamp vicar clock dog cake parrot kettle door bell broom mouse fish custard table phone drum spoon fiddle baby plumber book goose flute bust fern candle nun soup wig
 
       ___     Sam stands at the edge of the carpet, in new wool socks.
      (-_-)    Cat lamp vicar clock dog cake parrot kettle door bell broom mouse fish custard table phone drum spoon fiddle baby plumber book goose flute bust fern candle nun soup wig suspects nothing.
     (_| |_)
 
 Press Enter to take a step, or type "reach" to put out a finger.
+>
   A whiff of Stilton reached their knees.
   They held their nose, and passed the... elderly milk.
 
@@ -16,8 +21,11 @@ Press Enter to take a step, or type "reach" to put out a finger.
     (_| |_) *
 
 Know the missing word? Type it, or ask for a "hint".
+> hint
 It goes: c _ _ _ _ _
+> cheese
 Yes! But don't say it. 1 point.
+>
   They longed to sit, but did not dare,
   and tiptoed round the rocking... apparatus for sitting.
 
@@ -25,9 +33,13 @@ Yes! But don't say it. 1 point.
      (._.)    Cat lamp vicar clock dog cake parrot kettle door bell broom mouse fish custard table phone drum spoon fiddle baby plumber book goose flute bust fern candle nun soup wig considers seven across.
     (_| |_) * *
 
+> a
 Not that. Two tries left.
+> b
 Not that. One try left.
+> c
 Not that. It will come out in the end.
+>
   A whiff of Stilton reached their knees.
   They held their nose, and passed the... elderly milk.
 
@@ -35,7 +47,9 @@ Not that. It will come out in the end.
      (._.)    Cat lamp vicar clock dog cake parrot kettle door bell broom mouse fish custard table phone drum spoon fiddle baby plumber book goose flute bust fern candle nun soup wig selects a biscuit.
     (_| |_) * * *
 
+> cheese
 Yes! But don't say it. 3 points.
+>
   They longed to sit, but did not dare,
   and tiptoed round the rocking... apparatus for sitting.
 
@@ -44,7 +58,9 @@ Yes! But don't say it. 3 points.
     (_| |_) * * * *
 
 Press Enter to take a step, or type "reach" to put out a finger.
+> chair
 Yes! But don't say it. 3 points.
+> reach
   Sam takes aim at cat lamp vicar clock dog cake parrot kettle door bell broom mouse fish custard table phone drum spoon fiddle baby plumber book goose flute bust fern candle nun soup wig's nose.
 
   ZZZZAP!

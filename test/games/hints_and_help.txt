@@ -1,13 +1,18 @@
+# A hint leaves the word worth 1 point, and help costs nothing. The end of the input reaches out.
+$ rhyme --seed 7
 THE RHYME BUILDS UP
 
 Who is wearing the socks? (Just a name, or as in "Ada, she".)
+> the lodger
 And which unsuspecting relative is at the far end of the room?
+>
 
       ___     The lodger stands at the edge of the carpet, in new wool socks.
      (-_-)    Aunt Maud suspects nothing.
     (_| |_)
 
 Press Enter to take a step, or type "reach" to put out a finger.
+>
   A cot. A gurgle. Sleeping? Maybe.
   They tiptoed past the newborn... member of the public.
 
@@ -16,13 +21,19 @@ Press Enter to take a step, or type "reach" to put out a finger.
     (_| |_) *
 
 Know the missing word? Type it, or ask for a "hint".
+> Hint, please
 It goes: b _ _ _
+> hint
 It goes: b a _ _
+> help
 Press Enter to take a step, or type "reach" to put out a finger.
 Know the missing word? Type it, or ask for a "hint".
+> ???
 Press Enter to take a step, or type "reach" to put out a finger.
 Know the missing word? Type it, or ask for a "hint".
+> baby
 Yes! But don't say it. 1 point.
+>
   The judge had left it, curled and big.
   They did not lift the powdered... deputy hairstyle.
 
@@ -30,9 +41,13 @@ Yes! But don't say it. 1 point.
      (._.)    Aunt Maud considers seven across.
     (_| |_) * *
 
+> hat
 Not that. Two tries left.
+> hint
 It goes: w _ _
+> cap
 Not that. One try left.
+> wig
 Yes! But don't say it. 1 point.
   The lodger takes aim at Aunt Maud's nose.
 

@@ -1,13 +1,18 @@
+# The plainest game: two steps with no guesses, and a finale in which one word hits the other.
+$ rhyme --seed 3
 THE RHYME BUILDS UP
 
 Who is wearing the socks? (Just a name, or as in "Ada, she".)
+> Ada, she
 And which unsuspecting relative is at the far end of the room?
+> Uncle Ted
 
       ___     Ada stands at the edge of the carpet, in new wool socks.
      (-_-)    Uncle Ted suspects nothing.
     (_| |_)
 
 Press Enter to take a step, or type "reach" to put out a finger.
+>
   She smelled a sermon, shuffled quicker,
   and only just got round the... local branch of the Church of England.
 
@@ -16,6 +21,7 @@ Press Enter to take a step, or type "reach" to put out a finger.
     (_| |_) *
 
 Know the missing word? Type it, or ask for a "hint".
+>
   A bowl of bubbles gave a swish.
   She veered, for fear she'd fry the... small wet lodger.
 
@@ -23,6 +29,7 @@ Know the missing word? Type it, or ask for a "hint".
      (._.)    Uncle Ted considers seven across.
     (_| |_) * *
 
+> reach
   Ada takes aim at Uncle Ted's nose.
 
   ZZAP!

@@ -1,13 +1,19 @@
+# An accent is part of its word, a keycap on a digit is a word, and a plural is wrong even if it's
+# spelled out. With no slash, a pronoun that has brackets after it stays in the name.
+$ rhyme --seed 11
 THE RHYME BUILDS UP
 
 Who is wearing the socks? (Just a name, or as in "Ada, she".)
+> Ada (she (mostly))
 And which unsuspecting relative is at the far end of the room?
+> Gran
 
       ___     Ada (she (mostly)) stands at the edge of the carpet, in new wool socks.
      (-_-)    Gran suspects nothing.
     (_| |_)
 
 Press Enter to take a step, or type "reach" to put out a finger.
+>
   A whiff of Stilton reached their knees.
   They held their nose, and passed the... elderly milk.
 
@@ -16,9 +22,13 @@ Press Enter to take a step, or type "reach" to put out a finger.
     (_| |_) *
 
 Know the missing word? Type it, or ask for a "hint".
+> cheese\u{301}
 Not that. Two tries left.
+> cheese 1\u{fe0f}\u{20e3}
 Not that. One try left.
+> c h e e s e s
 Not that. It will come out in the end.
+> reach
   Ada (she (mostly)) takes aim at Gran's nose.
 
   ZAP!

@@ -1,13 +1,18 @@
+# Two or more single letters are a guess at what they spell, even if the first is a move.
+$ rhyme --seed 0
 THE RHYME BUILDS UP
 
 Who is wearing the socks? (Just a name, or as in "Ada, she".)
+> Sam
 And which unsuspecting relative is at the far end of the room?
+> Gran
 
       ___     Sam stands at the edge of the carpet, in new wool socks.
      (-_-)    Gran suspects nothing.
     (_| |_)
 
 Press Enter to take a step, or type "reach" to put out a finger.
+>
   A full tureen! They looped the loop
   to miss a quart of oxtail... beverage with things in it.
 
@@ -16,12 +21,19 @@ Press Enter to take a step, or type "reach" to put out a finger.
     (_| |_) *
 
 Know the missing word? Type it, or ask for a "hint".
+> hint
 It goes: s _ _ _
+> hint
 It goes: s o _ _
+> hint
 It goes: s o u _
+> s o u _
 Not that. Two tries left.
+> s o u p
 Yes! But don't say it. 1 point.
+> s o u p
 Press Enter to take a step, or type "reach" to put out a finger.
+> s
   It stirred the tea all afternoon.
   They did not stir the silver... bowl on a stalk.
 
@@ -29,8 +41,11 @@ Press Enter to take a step, or type "reach" to put out a finger.
      (._.)    Gran considers seven across.
     (_| |_) * *
 
+> r a t
 Not that. Two tries left.
+> S P O O N !
 Yes! But don't say it. 2 points.
+> s please
   The icing gave a little shake.
   They curved around the birthday... arrangement of flour.
 
@@ -38,6 +53,7 @@ Yes! But don't say it. 2 points.
      (._.)    Gran selects a biscuit.
     (_| |_) * * *
 
+> reach
   Sam takes aim at Gran's nose.
 
   ZZZAP!

@@ -1,16 +1,24 @@
+# Help doesn't count, and nor does a guess or a hint before the first step, so there's no card.
+$ rhyme --seed 3
 THE RHYME BUILDS UP
 
 Who is wearing the socks? (Just a name, or as in "Ada, she".)
+>
 And which unsuspecting relative is at the far end of the room?
+>
 
       ___     Nigel stands at the edge of the carpet, in new wool socks.
      (-_-)    Aunt Maud suspects nothing.
     (_| |_)
 
 Press Enter to take a step, or type "reach" to put out a finger.
+> vicar
 Press Enter to take a step, or type "reach" to put out a finger.
+> hint
 Press Enter to take a step, or type "reach" to put out a finger.
+> help
 Press Enter to take a step, or type "reach" to put out a finger.
+>
   He smelled a sermon, shuffled quicker,
   and only just got round the... local branch of the Church of England.
 
@@ -19,10 +27,13 @@ Press Enter to take a step, or type "reach" to put out a finger.
     (_| |_) *
 
 Know the missing word? Type it, or ask for a "hint".
+> help
 Press Enter to take a step, or type "reach" to put out a finger.
 Know the missing word? Type it, or ask for a "hint".
+> ...
 Press Enter to take a step, or type "reach" to put out a finger.
 Know the missing word? Type it, or ask for a "hint".
+> reach
   Nigel takes aim at Aunt Maud's nose.
 
   ZAP!

@@ -1,13 +1,19 @@
+# A word closes after three wrong guesses, or a right one. A guess or a hint then only brings back
+# the controls.
+$ rhyme --seed 3
 THE RHYME BUILDS UP
 
 Who is wearing the socks? (Just a name, or as in "Ada, she".)
+> Ada, she
 And which unsuspecting relative is at the far end of the room?
+> Uncle Ted
 
       ___     Ada stands at the edge of the carpet, in new wool socks.
      (-_-)    Uncle Ted suspects nothing.
     (_| |_)
 
 Press Enter to take a step, or type "reach" to put out a finger.
+>
   She smelled a sermon, shuffled quicker,
   and only just got round the... local branch of the Church of England.
 
@@ -16,12 +22,19 @@ Press Enter to take a step, or type "reach" to put out a finger.
     (_| |_) *
 
 Know the missing word? Type it, or ask for a "hint".
+> priest
 Not that. Two tries left.
+> vicars
 Not that. One try left.
+> priest
 Not that. It will come out in the end.
+> vicar
 Press Enter to take a step, or type "reach" to put out a finger.
+> hint
 Press Enter to take a step, or type "reach" to put out a finger.
+> help
 Press Enter to take a step, or type "reach" to put out a finger.
+>
   A bowl of bubbles gave a swish.
   She veered, for fear she'd fry the... small wet lodger.
 
@@ -29,10 +42,15 @@ Press Enter to take a step, or type "reach" to put out a finger.
      (._.)    Uncle Ted considers seven across.
     (_| |_) * *
 
+> fish or cat
 Not that. Two tries left.
+> "Fish!"
 Yes! But don't say it. 2 points.
+> fish
 Press Enter to take a step, or type "reach" to put out a finger.
+> hint
 Press Enter to take a step, or type "reach" to put out a finger.
+> r
   Ada takes aim at Uncle Ted's nose.
 
   ZZAP!
