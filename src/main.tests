@@ -31,7 +31,9 @@ test "a seed repeats a walk, and has to be a number" with scenarios {
     first = run_named("--seed 7", "\n\n\n")
     expect run_named("--seed 7", "\n\n\n") == first
     expect run_named("--seed 8", "\n\n\n") != first
-    expect run_command("--seed wool").exit_code == 2
+
+    refused = run_command("--seed wool")
+    expect refused.exit_code == 2 and refused.stdout == "" and refused.stderr.contains("seed")
   })
 }
 
