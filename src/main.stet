@@ -2,12 +2,12 @@
 import cli
 import io
 import ./cast { Cast }
+import ./commands { Command, parse_command }
 import ./couplets
 import ./finale { Finale }
 import ./scene
 import ./score { Round, Score }
 import ./things { Thing }
-import ./typed
 import ./walk { Walk }
 
 // Shuffle across a carpet in wool socks, dodging rhymes until they all discharge at once.
@@ -19,31 +19,8 @@ Options is cli.Cli { seed as "--seed N" }
 
 const controls = `Press Enter to take a step, or type "reach" to put out a finger.`
 const invitation = `Know the missing word? Type it, or ask for a "hint".`
-const escape = '\u{1b}'  // An arrow key sends this, and then a few letters.
 const steps_between_reminders = 4
 const taking_aim = "WEARER takes aim at RELATIVE's nose."
-
-type Command = step | reach | quit | hint | help | guess(word: Text)
-
-fn parse_command(line: Str) -> Command {
-  // An arrow key never makes a move or a guess.
-  claim if line.has('\u{1b}') { result == :help }
-
-  if line.has(escape) { return :help }
-
-  // This comes before the moves, since "s o u p" begins with one.
-  if typed.spelled_word(line) is some(word) { return :guess(word) }
-
-  first_word = typed.first_word(line) else return :step
-  match first_word {
-    "step" | "s" => :step
-    "reach" | "r" | "finger" | "touch" | "zap" => :reach
-    "quit" | "q" => :quit
-    "hint" => :hint
-    "help" => :help
-    else => if typed.last_word(line) is some(word) { :guess(word) } else { :help }
-  }
-}
 
 // The charge has to go somewhere, so the end of the input counts as reaching out.
 fn read_command(edit input: io.Reader) -> Command {
