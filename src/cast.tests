@@ -1,3 +1,4 @@
+import ./spoilers { things_in }
 import ./typing { all_marks, sample_marks, spellings }
 
 fn wearer_from(answer: Str) -> (Text, Pronoun) {
@@ -240,8 +241,7 @@ test "a word that's printed in a name is given away, whatever is around it" (
 ) {
   accent = each("", "\u{301}", "\u{307}", "\u{323}")
   cast = Cast("Tom", "{before}{thing.name}{accent}{after}")
-  printed = cast.fill("RELATIVE, RELATIVE").lower_ascii()
-  expect Thing.all.filter(other => printed.contains(other.name) and not cast.gives_away(other))
+  expect things_in(cast.fill("RELATIVE, RELATIVE")).filter(other => not cast.gives_away(other))
     == []
 }
 

@@ -1,6 +1,7 @@
 import ./cast { Cast, Pronoun }
 import ./grammar { misfits, rivals_for_they }
 import ./prosody { iambic, last_word, rhymes, stumble, words_of }
+import ./spoilers { things_in }
 
 test "a couplet heads for its rhyme, and swerves after three dots" {
   expect dodging(:cat, 1).lines()
@@ -15,8 +16,7 @@ test "no couplet gives away its own word or any other" {
   charge = each(1..=full_charge)
   cast = any_cast()
   lines = Thing.all.flat_map(thing => dodging(thing, charge).lines())
-  verse = cast.fill(lines.join("\n")).lower_ascii()
-  expect Thing.all.filter(thing => verse.contains(thing.name)) == []
+  expect things_in(cast.fill(lines.join("\n"))) == []
 }
 
 test "every couplet scans, up to and including the word that it doesn't say" {

@@ -3,6 +3,7 @@ import server/scenarios { CommandResult, becomes_true, run_command, start_comman
 import ./cast { Cast, Pronoun }
 import ./model { Move }
 import ./prosody { verse_faults }
+import ./spoilers { things_in }
 import ./things { Thing }
 
 pub fn with_tool(session: fn()) { scenarios.run(main, autostart: false, session) }
@@ -150,7 +151,7 @@ test "names that spoil every rhyme are asked for again" with scenarios {
     expect printed.count("Who is wearing") == 2 and printed.contains("said Ada")
 
     (before_spark, _) = printed.cut_text("ZAP!")
-    expect Thing.all.filter(thing => before_spark.lower_ascii().contains(thing.name)) == []
+    expect things_in(before_spark) == []
   })
 }
 
@@ -165,8 +166,8 @@ test "nothing that's printed before the spark has any of the words in it" (seed:
     with scenarios {
   with_tool(() => {
     moves = each("\n", "\nhint\nhelp\ncat\nlamp\ndog\n").repeat(40) + "cat\nquit\n"
-    printed = run_command("--seed {seed}", input: "\n\n{moves}").stdout.lower_ascii()
-    expect Thing.all.filter(thing => printed.contains(thing.name)) == []
+    printed = run_command("--seed {seed}", input: "\n\n{moves}").stdout
+    expect things_in(printed) == []
   })
 }
 
@@ -177,9 +178,7 @@ test "no hint in a game spells out a word, however often I ask" (seed: u32) with
     printed = run_named("--seed {seed}", moves).stdout
     hints = printed.lines().filter_map(line => line.strip_prefix("It goes:"))
     expect hints.size == 9 * Thing.all.size
-
-    spelled = hints.join("\n").replace(" ", "").lower_ascii()
-    expect Thing.all.filter(thing => spelled.contains(thing.name)) == []
+    expect things_in(hints.join("\n").replace(" ", "")) == []
   })
 }
 
@@ -219,7 +218,7 @@ test "what was dodged is kept secret, and then all comes out in order, whoever i
 
     dodged = things_dodged(walk_part)
     expect dodged.size == steps
-    expect dodged.filter(thing => walk_part.lower_ascii().contains(thing.name)) == []
+    expect things_in(walk_part).filter(thing => dodged.has(thing)) == []
 
     shouted = finale_part.lines().filter_map(line => {
       Thing.all.first_where(thing => line.ends_with(" the {thing.name.upper_ascii()},"))

@@ -1,5 +1,5 @@
 import ./grammar { misfits }
-import ./things { Thing }
+import ./spoilers { things_in }
 
 test "the picture after three steps" {
   expect picture(Cast("Ada", "the vicar"), 3) == [
@@ -44,5 +44,5 @@ test "the hair has news at every step, until it can be seen from space" {
 test "every caption suits any pronoun, and gives no word away" {
   captions = (hair_reports + pastimes).join(" ")
   expect misfits(captions) == []
-  expect Thing.all.filter(thing => captions.lower_ascii().contains(thing.name)) == []
+  expect things_in(captions) == []
 }

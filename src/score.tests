@@ -1,3 +1,5 @@
+import ./spoilers { things_in }
+
 fn opened(things: [Thing]) -> Score {
   var score = Score()
   for thing in things { score.open(thing) }
@@ -63,8 +65,7 @@ test "the last letter stays blank" {
 
 test "no run of hints spells out any of the words" {
   thing = each(Thing.all)
-  spelled = hints(thing, thing.name.size + 2).join("\n").replace(" ", "").lower_ascii()
-  expect Thing.all.filter(other => spelled.contains(other.name)) == []
+  expect things_in(hints(thing, thing.name.size + 2).join("\n").replace(" ", "")) == []
 }
 
 test "any number of hints leaves three tries, and the word worth 1 point" {
@@ -88,8 +89,7 @@ test "no reply or hint has any of the words in it" {
   if each(false, true) { lines.push(score.hint()) }
   for _ in 0..each(0..=3) { lines.push(score.guess("{thing.name}s")?.reply()) }
   lines.push(score.guess(thing.name)?.reply())
-  shown = lines.filter_map(line => line).join("\n").lower_ascii()
-  expect Thing.all.filter(other => shown.contains(other.name)) == []
+  expect things_in(lines.filter_map(line => line).join("\n")) == []
 }
 
 test "the card says how each step went, and gives the total" {
