@@ -1,7 +1,8 @@
-// These tests run the real main on a simulated machine.
+// These tests run the real main on a simulated machine, and follow a game from its start to its
+// end. Other whole games are in names.tests, secrecy.tests, against_model.tests and
+// saved_games.tests.
 import server/scenarios { CommandResult, becomes_true, run_command, start_command }
 import ./prosody { verse_faults }
-import ./spoilers { things_in }
 import ./things { Thing }
 
 pub fn with_tool(session: fn()) { scenarios.run(main, autostart: false, session) }
@@ -9,6 +10,13 @@ pub fn with_tool(session: fn()) { scenarios.run(main, autostart: false, session)
 // Names the two people, and then types the moves.
 pub fn run_named(arguments: Str, moves: Str) -> CommandResult {
   run_command(arguments, input: "Ada, she\nUncle Ted\n{moves}")
+}
+
+test "with nobody named, nothing happens" with scenarios {
+  with_tool(() => {
+    played = run_command("", input: each("", "Ada\n"))
+    expect played.exit_code == 0 and not played.stdout.contains("Sorry")
+  })
 }
 
 test "each Enter prints a couplet that swerves, and one more crackle" with scenarios {
@@ -42,6 +50,15 @@ test "with no seed, each run takes a route of its own" with scenarios {
   })
 }
 
+test "a guess isn't repeated back, and isn't a step" with scenarios {
+  with_tool(() => {
+    expect run_named("", "cat\nquit\n").stdout == run_named("", "quit\n").stdout + "{controls}\n"
+    expect run_named("--seed 3", "\ncat\nvicar\nquit\n").stdout
+      == run_named("--seed 3", "\nquit\n").stdout
+        + "Not that. Two tries left.\nYes! But don't say it. 2 points.\n"
+  })
+}
+
 test "reaching out ends the walk, and so does the end of the input" with scenarios {
   with_tool(() => {
     reached = run_named("--seed 1", "\n\nreach\n\n\n")
@@ -52,96 +69,10 @@ test "reaching out ends the walk, and so does the end of the input" with scenari
   })
 }
 
-test "a guess isn't repeated back, and isn't a step" with scenarios {
-  with_tool(() => {
-    expect run_named("", "cat\nquit\n").stdout == run_named("", "quit\n").stdout + "{controls}\n"
-    expect run_named("--seed 3", "\ncat\nvicar\nquit\n").stdout
-      == run_named("--seed 3", "\nquit\n").stdout
-        + "Not that. Two tries left.\nYes! But don't say it. 2 points.\n"
-  })
-}
-
-test "names that spoil every rhyme are asked for again" with scenarios {
-  with_tool(() => {
-    spoiler = Thing.all.map(thing => thing.name).join(" ")
-    printed = run_command("", input: "{spoiler}\n\nAda\nGran\n\n").stdout
-    expect printed.count("Who is wearing") == 2 and printed.contains("said Ada")
-
-    (before_spark, _) = printed.cut_text("ZAP!")
-    expect things_in(before_spark) == []
-  })
-}
-
-test "with nobody named, nothing happens" with scenarios {
-  with_tool(() => {
-    played = run_command("", input: each("", "Ada\n"))
-    expect played.exit_code == 0 and not played.stdout.contains("Sorry")
-  })
-}
-
-test "nothing that's printed before the spark has any of the words in it" (seed: u32)
-    with scenarios {
-  with_tool(() => {
-    moves = each("\n", "\nhint\nhelp\ncat\nlamp\ndog\n").repeat(40) + "cat\nquit\n"
-    printed = run_command("--seed {seed}", input: "\n\n{moves}").stdout
-    expect things_in(printed) == []
-  })
-}
-
-// A hint's letters are spaced out, so the test above wouldn't see a word in them.
-test "no hint in a game spells out a word, however often I ask" (seed: u32) with scenarios {
-  with_tool(() => {
-    moves = ("\n" + "hint\n".repeat(9)).repeat(Thing.all.size) + "quit\n"
-    printed = run_named("--seed {seed}", moves).stdout
-    hints = printed.lines().filter_map(line => line.strip_prefix("It goes:"))
-    expect hints.size == 9 * Thing.all.size
-    expect things_in(hints.join("\n").replace(" ", "")) == []
-  })
-}
-
 test "a finger with no charge makes no spark" with scenarios {
   with_tool(() => {
     printed = run_named("", "reach\n").stdout
     expect printed.contains("belonging to Uncle Ted.") and not printed.contains("AP!")
-  })
-}
-
-// Reads a transcript as a player would: which thing was each couplet about?
-fn things_dodged(walk_part: Str) -> List<Thing> {
-  lines = walk_part.lines()
-  var dodged = List<Thing>()
-  for at, line in lines {
-    if not line.contains("... ") { continue }
-    setup = lines[at - 1].trim()
-    thing = Thing.all.first_where(thing => couplets.dodging(thing, dodged.size + 1).setup == setup)
-    dodged.push(thing else panic("no couplet begins with {setup}"))
-  }
-
-  dodged
-}
-
-type Steps = Int where 1 <= it <= 70
-
-test "what was dodged is kept secret, and then all comes out in order, whoever is named" (
-  seed: u32,
-  steps: Steps,
-  in_wearer: Thing,
-  in_relative: Thing,
-) with scenarios {
-  with_tool(() => {
-    names = "Mr {in_wearer.name.upper_ascii()}son\nthe {in_relative.name}\n"
-    printed = run_command("--seed {seed}", input: names + "\n".repeat(steps) + "reach\n").stdout
-    (walk_part, some(finale_part)) = printed.cut_text("ZAP!") else panic("there was no spark")
-
-    dodged = things_dodged(walk_part)
-    expect dodged.size == steps
-    expect things_in(walk_part).filter(thing => dodged.has(thing)) == []
-
-    shouted = finale_part.lines().filter_map(line => {
-      Thing.all.first_where(thing => line.ends_with(" the {thing.name.upper_ascii()},"))
-    })
-
-    expect shouted == dodged
   })
 }
 
