@@ -1,8 +1,9 @@
 // Whole games, each compared with what the plain version in model.tests prints.
 import server/scenarios { CommandResult, run_command }
-import ./cast { Cast, Pronoun }
+import ./cast { Cast }
 import ./main { run_named, with_tool }
 import ./model { Move }
+import ./pronouns { Pronoun }
 import ./things { Thing }
 import ./walk { Walk }
 

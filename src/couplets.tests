@@ -1,5 +1,6 @@
-import ./cast { Cast, Pronoun }
+import ./cast { Cast }
 import ./grammar { misfits, rivals_for_they }
+import ./pronouns { Pronoun }
 import ./prosody { iambic, last_word, rhymes, stumble, words_of }
 import ./spoilers { things_in }
 

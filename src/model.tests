@@ -1,8 +1,9 @@
 // A plain version of a game, to compare with all that main prints. It takes the route, the verse
 // and the pictures from the program, since those have their own checks.
-import ./cast { Cast, Pronoun }
+import ./cast { Cast }
 import ./couplets
 import ./finale
+import ./pronouns { Pronoun }
 import ./scene
 import ./things { Thing }
 import ./walk { Walk }

@@ -1,9 +1,10 @@
 // Whole games, to see that the names and the pronoun which were typed reach the verse.
 import server/scenarios { run_command }
 import ./against_model { expect_game }
-import ./cast { Cast, Pronoun }
+import ./cast { Cast }
 import ./main { run_named, with_tool }
 import ./model { Move }
+import ./pronouns { Pronoun }
 
 test "the verse is about the people who were named" with scenarios {
   with_tool(() => {

@@ -60,11 +60,3 @@ pub fn without_closing_marks(line: Str) -> Str {
 
   words
 }
-
-// Splits off the marks that belong to whatever was typed next: any that follow a space, and any
-// opening brackets. The full stop of "Tom Jr." stays where it is.
-pub fn split_opening_marks(line: Str) -> (Str, Str) {
-  (earlier, last_word) = unicode.split_suffix_where(line, c => not c.is_space())
-  if bare(last_word).is_empty() { return (earlier, last_word) }
-  unicode.split_suffix_where(line, c => c == '(')
-}
