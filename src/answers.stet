@@ -1,36 +1,54 @@
-// Reads the answer to a question about who is in the room.
+// Reads an answer to either question about who is in the room: a name, and perhaps a pronoun.
+//
+// First the answer's tail is set aside. In the body that's left, the pronoun is what follows the
+// last comma or the last opening bracket, and the name is what comes before. If neither is followed
+// by a pronoun, the whole answer is the name.
+//
+//   Answer                    Body              Tail              Name
+//   Smith, Jo, she!           Smith, Jo, she    !                 Smith, Jo
+//   Ada (she/her (mostly))    Ada (she          /her (mostly))    Ada
+//   Ted (retired)             Ted (retired      )                 Ted (retired)
 import printf
 import unicode
 import ./pronouns { Pronoun }
 import ./typed
 
-fn tidy(answer: Str) -> Text {
-  printf.replace_control_chars(unicode.words(answer).join(" "))
-}
+// A body that has been cut in two. `ending` is the pronoun as it was typed, with its punctuation,
+// but without the comma or the bracket at the cut.
+data Cut { name: Str, ending: Text, pronoun: Pronoun }
 
 // Takes off one pronoun at most. The name is what's left, which may be nothing.
 pub fn split_pronoun(line: Str) -> (Text, Pronoun?) {
   answer = tidy(line)
-  (name, pronoun) = (cut_at_brackets(answer) else cut_at_comma(answer)) else return (answer, none)
-  (name, pronoun)
+  (body, tail) = split_tail(answer)
+  cut = find_cut(body, tail) else return (answer, none)
+  (unquoted(cut.name, cut.ending + tail).trim(), cut.pronoun)
 }
 
-// The start of the answer, as far as the end of any pronoun's word. If the last brackets open with
-// a pronoun and a slash, the rest of them is left out, so that nothing in it is read.
-fn up_to_pronoun(answer: Str) -> Str {
-  if last_brackets_start(answer) is some(start)
-      and answer.slice(start, answer.size) is some(inside) {
-    if inside.cut('/') is (word, some(_)) and parse_pronoun(word) is not none {
-      return typed.without_closing_marks(answer.first_bytes(start + word.size))
-    }
-  }
+fn tidy(answer: Str) -> Text {
+  printf.replace_control_chars(unicode.words(answer).join(" "))
+}
 
-  typed.without_closing_marks(answer)
+// Returns the body and the tail. The tail is the punctuation that ends the answer. If the last
+// brackets open with a pronoun and a slash, it's all that follows that pronoun, so that no comma or
+// bracket in there can be taken for the start of another.
+fn split_tail(answer: Str) -> (Str, Str) {
+  end = slash_after_bracketed_pronoun(answer) else answer.size
+  body = typed.without_closing_marks(answer.first_bytes(end))
+  (body, answer.last_bytes(answer.size - body.size))
+}
+
+// Returns the position of the slash, if the last brackets open with a pronoun and a slash.
+fn slash_after_bracketed_pronoun(answer: Str) -> Size? {
+  start = try outer_brackets_start(answer)
+  rest = try answer.slice(start, answer.size)
+  (word, some(_)) = rest.cut('/') else return none
+  if parse_pronoun(word) is none { none } else { start + word.size }
 }
 
 // Finds the outermost pair of round brackets that has the answer's last word in it, and returns the
-// position just inside.
-fn last_brackets_start(answer: Str) -> Size? {
+// position just inside. It has to match them up, since any number may nest after a slash.
+fn outer_brackets_start(answer: Str) -> Size? {
   words_end = typed.without_closing_marks(answer).size
   var unclosed = List<Size>(), outermost: Size? = none
   for at, byte in answer.bytes {
@@ -43,32 +61,45 @@ fn last_brackets_start(answer: Str) -> Size? {
   outermost
 }
 
+// A body may be cut in both ways, as "Ada, he/him (she" can. The bracket comes first, unless a
+// comma or a slash leads straight up to it. In "Ada, (she)" and "Ada, she/(they)" it's only
+// punctuation.
+fn find_cut(body: Str, tail: Str) -> Cut? {
+  if has_comma_or_slash_at_bracket(body) {
+    cut_at_comma(body) else cut_at_bracket(body, tail)
+  } else {
+    cut_at_bracket(body, tail) else cut_at_comma(body)
+  }
+}
+
+fn has_comma_or_slash_at_bracket(body: Str) -> Bool {
+  (before, some(_)) = body.cut_last('(') else return false
+  punctuation = before.trim_prefix(typed.without_closing_marks(before))
+  punctuation.has(',') or punctuation.has('/')
+}
+
 // Reads "Ada, she".
-fn cut_at_comma(answer: Str) -> (Text, Pronoun)? {
-  (name, some(ending)) = up_to_pronoun(answer).cut_last(',') else return none
-  (unquoted(name, answer.trim_prefix("{name},")).trim(), try parse_pronoun(ending))
+fn cut_at_comma(body: Str) -> Cut? {
+  (name, some(ending)) = body.cut_last(',') else return none
+  Cut { name, ending, pronoun: try parse_pronoun(ending) }
 }
 
-// Reads "Ada (she)".
-fn cut_at_brackets(answer: Str) -> (Text, Pronoun)? {
-  (before, some(inside)) = up_to_pronoun(answer).cut_last('(') else return none
-  closing = answer.trim_prefix("{before}({inside}")
-  if inside.has(')') or not closing.has(')') { return none }
-
-  // In "Ada, (she)" and "Ada, she/(they)" the brackets are only punctuation.
-  marks = before.trim_prefix(typed.without_closing_marks(before))
-  if (marks.has(',') or marks.has('/')) and cut_at_comma(answer) is not none { return none }
-
-  (name, opening) = split_opening_marks(before)
-  (unquoted(name, opening + inside + closing).trim(), try parse_pronoun(inside))
+// Reads "Ada (she", if the tail closes the bracket. This one needs no matching up: any that nest
+// after a slash are in the tail, so the pronoun's own bracket is the last in the body.
+fn cut_at_bracket(body: Str, tail: Str) -> Cut? {
+  (before, some(inside)) = body.cut_last('(') else return none
+  if inside.has(')') or not tail.has(')') { return none }
+  pronoun = try parse_pronoun(inside)
+  (name, opening) = split_off_opening(before)
+  Cut { name, ending: opening + inside, pronoun }
 }
 
-// Splits off the marks that belong to whatever was typed next: any that follow a space, and any
-// opening brackets. The full stop of "Tom Jr." stays where it is.
-fn split_opening_marks(line: Str) -> (Str, Str) {
-  (earlier, after_space) = unicode.split_suffix_where(line, c => not c.is_space())
-  if typed.bare(after_space).is_empty() { return (earlier, after_space) }
-  unicode.split_suffix_where(line, c => c == '(')
+// Splits the text before a bracket into the name, and the punctuation that goes with the bracket:
+// any that follows a space, or else any more brackets. The full stop of "Tom Jr." is the name's.
+fn split_off_opening(before: Str) -> (Str, Str) {
+  (name, after_space) = unicode.split_suffix_where(before, c => not c.is_space())
+  if typed.bare(after_space).is_empty() { return (name, after_space) }
+  unicode.split_suffix_where(before, c => c == '(')
 }
 
 // "her" and "she/her" will do for "she".

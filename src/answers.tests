@@ -17,6 +17,14 @@ test wearer_from {
   "Smith, Jr."       => ("Smith, Jr.", :they)
 }
 
+test split_tail {
+  "Smith, Jo, she!"        => ("Smith, Jo, she", "!")
+  "Ada (she/her (mostly))" => ("Ada (she", "/her (mostly))")
+  "Ada, she/her (mostly)"  => ("Ada, she/her (mostly", ")")
+  "Ted (retired)"          => ("Ted (retired", ")")
+  "..."                    => ("", "...")
+}
+
 // Whether the answer gives this name to either person, and this pronoun to the wearer alone.
 fn reads_as(answer: Str, name: Str, pronoun: Pronoun) -> Bool {
   Cast(answer, "Gran") == Cast { wearer: name, pronoun, relative: "Gran" }
