@@ -34,7 +34,7 @@ fn tidy(answer: Str) -> Text {
 // bracket in there can be taken for the start of another.
 fn split_tail(answer: Str) -> (Str, Str) {
   end = slash_after_bracketed_pronoun(answer) else answer.size
-  body = typed.without_closing_marks(answer.first_bytes(end))
+  body = typed.without_closing_punctuation(answer.first_bytes(end))
   (body, answer.last_bytes(answer.size - body.size))
 }
 
@@ -49,7 +49,7 @@ fn slash_after_bracketed_pronoun(answer: Str) -> Size? {
 // Finds the outermost pair of round brackets that has the answer's last word in it, and returns the
 // position just inside. It has to match them up, since any number may nest after a slash.
 fn outer_brackets_start(answer: Str) -> Size? {
-  words_end = typed.without_closing_marks(answer).size
+  words_end = typed.without_closing_punctuation(answer).size
   var unclosed = List<Size>(), outermost: Size? = none
   for at, byte in answer.bytes {
     if byte == '(' { unclosed.push(at + 1) }
@@ -74,7 +74,7 @@ fn find_cut(body: Str, tail: Str) -> Cut? {
 
 fn has_comma_or_slash_at_bracket(body: Str) -> Bool {
   (before, some(_)) = body.cut_last('(') else return false
-  punctuation = before.trim_prefix(typed.without_closing_marks(before))
+  punctuation = before.trim_prefix(typed.without_closing_punctuation(before))
   punctuation.has(',') or punctuation.has('/')
 }
 

@@ -1,10 +1,9 @@
 // How to recognize a word that a player has typed, whatever its case and the punctuation round it.
+// Here, punctuation includes spaces, symbols, emoji and invisible characters.
 import unicode
 
 const keycap = '\u{20e3}'
-
-// A keycap is typed with or without the selector that asks for an emoji.
-const keycap_endings: List<Text> = ["{keycap}", "\u{fe0f}{keycap}"]
+const emoji_selector = "\u{fe0f}"
 
 // The first and last code of each range. They include the places that are kept for new emoji.
 const pictures: List<Int> =
@@ -16,25 +15,44 @@ fn is_new_emoji(c: Char) -> Bool {
     and pictures.chunks(2).any(range => range is [first, last] and first <= Int(c) <= last)
 }
 
-// An emoji is made of symbols, the invisible characters that join and style them, and keycaps.
-fn is_padding(c: Char) -> Bool {
+// An emoji is made of symbols, the invisible characters that join and style them, and keycaps. Only
+// a keycap depends on the text before it.
+fn is_punctuation(c: Char, before: Str = "") -> Bool {
   c.is_space()
     or unicode.is_punctuation_or_symbol(c)
     or unicode.is_default_ignorable(c)
-    or c == keycap
+    or (c == keycap and not ends_in_word(before))
     or is_new_emoji(c)
 }
 
-// Punctuation inside a word is kept, so that "R.I.P." isn't taken for "r".
+// A keycap on a digit or a letter is part of the word, with or without a selector in between.
+fn ends_in_word(text: Str) -> Bool {
+  var rest = text.trim_suffix(emoji_selector)
+  rest.next_back() is some(last) and not is_punctuation(last)
+}
+
+// Returns the line from its start to the end of its last word, so `(Is it the cat?) ` gives
+// `(Is it the cat`. It's empty if the line has only punctuation.
+pub fn without_closing_punctuation(line: Str) -> Str {
+  var kept = line, before = line
+  while before.next_back() is some(last) and is_punctuation(last, before) { kept = before }
+  kept
+}
+
+// Returns the word in lower case, without the punctuation round it. Any inside it is kept, so that
+// "R.I.P." isn't taken for "r".
 pub fn bare(word: Str) -> Text {
-  unicode.split_prefix_where(without_closing_marks(word), is_padding).1.lower_ascii()
+  (_, rest) = unicode.split_prefix_where(without_closing_punctuation(word), c => is_punctuation(c))
+  rest.lower_ascii()
 }
 
 // Returns the first word, bare, or none if the line is blank.
 pub fn first_word(line: Str) -> Text? { bare(try unicode.words(line).first()) }
 
-// Returns the last word, bare, or none if the line has only spaces and punctuation.
-pub fn last_word(line: Str) -> Text? { bare(try unicode.words(without_closing_marks(line)).last()) }
+// Returns the last word, bare, or none if the line has only punctuation.
+pub fn last_word(line: Str) -> Text? {
+  bare(try unicode.words(without_closing_punctuation(line)).last())
+}
 
 // Reads "s o u p". Returns none unless there are two or more words, and each is one letter.
 pub fn spelled_word(line: Str) -> Text? {
@@ -47,16 +65,4 @@ pub fn spelled_word(line: Str) -> Text? {
   }
 
   if spelled.size >= 2 { spelled } else { none }
-}
-
-pub fn without_closing_marks(line: Str) -> Str {
-  (words, marks) = unicode.split_suffix_where(line, is_padding)
-  if words.is_empty() { return words }
-
-  // A keycap on a digit or a letter is part of the word.
-  for cap in keycap_endings {
-    if marks.starts_with(cap) { return line.first_bytes(words.size + cap.size) }
-  }
-
-  words
 }
