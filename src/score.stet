@@ -3,8 +3,9 @@ import ./couplets
 import ./things { Thing }
 
 const max_tries = 3
+const max_points = 3
 
-type Points = Int where 0 <= it <= max_tries
+type Points = Int where 0 <= it <= max_points
 type Tries = Int where 0 <= it <= max_tries
 
 // How the player has fared with one step's word.
@@ -33,6 +34,15 @@ pub fn Score.has_open_word(self) -> Bool {
   @rounds.last() is some(round) and round.points == 0 and round.tries_left > 0
 }
 
+// What a right guess would earn now. Each wrong one has cost a point, and any hint all but one.
+fn Round.worth(self) -> Points {
+  // There are points enough to last the tries. A word that was got for none would stay open.
+  claim if @tries_left > 0 { result > 0 }
+
+  wrong_guesses = max_tries - @tries_left
+  if @letters_shown > 0 { 1 } else { max_points - wrong_guesses }
+}
+
 pub type Verdict = right(points: Points) | wrong(tries_left: Tries)
 
 spec fn only_last_differs(before: [Round], after: [Round]) -> Bool {
@@ -49,7 +59,8 @@ pub fn Score.guess(edit self, word: Str) -> Verdict? {
   claim every at, round in @rounds { round.letters_shown == (old @rounds)[at].letters_shown }
 
   // A word that has been got, or has no tries left, can't score. Otherwise the exact word earns
-  // just what the verdict says, and any other costs a try.
+  // just what the verdict says, and any other costs a try. With no hint, that's 3, 2 or 1 points,
+  // on the tries that begin with 3, 2 or 1 left.
   claim if (old @rounds).last() is some(was) and @rounds.last() is some(now) {
     if was.points > 0 or was.tries_left == 0 {
       result is none
@@ -64,7 +75,7 @@ pub fn Score.guess(edit self, word: Str) -> Verdict? {
   if not @has_open_word() { return none }
   edit round = @rounds[@rounds.size - 1]
   if word == round.thing.name {
-    round.points = if round.letters_shown > 0 { 1 } else { round.tries_left }
+    round.points = round.worth()
     :right(round.points)
   } else {
     round.tries_left -= 1
@@ -174,5 +185,5 @@ pub fn Score.card(self) -> List<Text> {
   var lines = List<Text>()
   for at, round in @rounds { lines.push(round.row(at + 1)) }
   total = @rounds.sum(round => round.points)
-  lines + ["WEARER scores {total} out of {max_tries * @rounds.size}."]
+  lines + ["WEARER scores {total} out of {max_points * @rounds.size}."]
 }
