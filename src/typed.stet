@@ -15,20 +15,21 @@ fn is_new_emoji(c: Char) -> Bool {
     and pictures.chunks(2).any(range => range is [first, last] and first <= Int(c) <= last)
 }
 
-// An emoji is made of symbols, the invisible characters that join and style them, and keycaps. Only
-// a keycap depends on the text before it.
-fn is_punctuation(c: Char, before: Str = "") -> Bool {
+// An emoji is made of symbols, and the invisible characters that join and style them.
+fn is_always_punctuation(c: Char) -> Bool {
   c.is_space()
     or unicode.is_punctuation_or_symbol(c)
     or unicode.is_default_ignorable(c)
-    or (c == keycap and not ends_in_word(before))
     or is_new_emoji(c)
 }
 
-// A keycap on a digit or a letter is part of the word, with or without a selector in between.
-fn ends_in_word(text: Str) -> Bool {
-  var rest = text.trim_suffix(emoji_selector)
-  rest.next_back() is some(last) and not is_punctuation(last)
+// Only a keycap depends on the text before it. On a digit or a letter it's part of the word, with
+// or without a selector in between. Anywhere else it's punctuation.
+fn is_punctuation(c: Char, before: Str = "") -> Bool {
+  if c != keycap { return is_always_punctuation(c) }
+  var rest = before.trim_suffix(emoji_selector)
+  base = rest.next_back() else return true
+  base == keycap or is_always_punctuation(base)
 }
 
 // Returns the line from its start to the end of its last word, so `(Is it the cat?) ` gives
