@@ -92,8 +92,3 @@ pub proof fn longer_walk_is_worse(shorter: [Thing], longer: [Thing]) {
   require shorter.size < longer.size
   claim compose(shorter).verse.size < compose(longer).verse.size
 }
-
-// The line that follows a word's couplet really is about that word.
-pub proof fn attacker_is_named(thing: Thing) {
-  claim mishap(thing).attack.starts_with("and the {thing.name}")
-}

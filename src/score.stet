@@ -119,17 +119,22 @@ pub fn Score.hint(edit self) -> Text? {
     result is none and @rounds == old @rounds
   }
 
-  // It uses no try, and earns nothing. It shows one more letter, unless only one is left.
+  // The exact rule: it uses no try, earns nothing, and shows one more letter unless only one is
+  // left.
   claim if result is some(line) and (old @rounds).last() is some(was) {
     shown = min(was.letters_shown + 1, was.thing.name.size - 1)
     @rounds.last() == Round { ..was, letters_shown: shown } and shows(line, was.thing.name, shown)
   }
 
-  // Every hint shows something, none shows less than the one before, and none gives the word away.
+  // The next two claims overlap with that one on purpose. Each guards against a harm in its own
+  // words, so a slip that's made in both the rule and the code would still be caught.
+
+  // No hint leaves the player with no letters, or with fewer than before.
   claim if result is not none and (old @rounds).last() is some(was) {
     @rounds.last() is some(now) and now.letters_shown >= max(was.letters_shown, 1)
   }
 
+  // No hint gives the word away.
   claim if result is some(line) { line.bytes.last() == '_' }
 
   if not @has_open_word() { return none }
