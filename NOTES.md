@@ -90,6 +90,7 @@ None.
 - A name gets a capital at the start of a line. One that ends in a stop, such as "Tom Jr.", gets no
   full stop after it.
 - A name contains a word whatever its case or width, and even with an accent on the last letter, so
-  "Nuñez" leaves out the nun.
+  "Nuñez" leaves out the nun. One that only looks like a word doesn't, such as "Cátia", or "cat"
+  with a Cyrillic a.
 - If the names contain all of the words, or all but one, they're asked for again.
 - Control characters in a name, and bytes that aren't UTF-8, are shown as U+FFFD.

@@ -1,155 +1,190 @@
 # The Rhyme Builds Up
 
-A comic verse generator. Someone shuffles across a carpet in wool socks, dodging every obvious
-rhyme, until they all discharge at once.
+This is a comic verse game for the terminal. Someone shuffles across a carpet in wool socks, towards
+an unsuspecting relative. Each step prints a couplet that heads for an obvious rhyme and then dodges
+it, and you can try to guess the missing word. When you put out a finger there is a spark, and all
+the dodged words come out in one rhyming catastrophe.
 
-    He slid one foot beyond the mat,
-    and very nearly brushed the... household mammal.
+## A short game
 
-        _,_     One of Nigel's hairs takes an interest.
-       (._.)    Aunt Maud turns a page.
-      (_| |_) *
+Build the program with `stet build`. This command then plays a whole game. It names Ada and Uncle
+Ted, takes a step, guesses "vicar", takes another step, asks for a hint, and reaches out.
 
-## Playing
+    printf 'Ada, she\nUncle Ted\n\nvicar\n\nhint\nreach\n' | tmp/main --seed 3
 
-    stet build
-    tmp/main
+It prints this:
 
-Name the sock wearer and a relative, or leave them blank for Nigel and Aunt Maud. Either answer can
-end with a pronoun, after its last comma or in round brackets, as in `Ada, she` or
-`Smith, Jo (she/her)`. The pronouns are he, she and they, and him, her and them will do too. Any
-other answer is all name, such as `Smith, Jo`, `Ted (retired)`, `Ada she` or `Ada, xe`. To give two
-forms, use a slash: `Ada (she, her)` is read by its last comma, so the name is "Ada (she".
-Whatever follows the slash in those brackets goes with the pronoun, as in `Ada (she/her (mostly))`.
-Then:
+    THE RHYME BUILDS UP
+
+    Who is wearing the socks? (Just a name, or as in "Ada, she".)
+    And which unsuspecting relative is at the far end of the room?
+
+          ___     Ada stands at the edge of the carpet, in new wool socks.
+         (-_-)    Uncle Ted suspects nothing.
+        (_| |_)
+
+    Press Enter to take a step, or type "reach" to put out a finger.
+      She smelled a sermon, shuffled quicker,
+      and only just got round the... local branch of the Church of England.
+
+          _,_     One of Ada's hairs takes an interest.
+         (._.)    Uncle Ted turns a page.
+        (_| |_) *
+
+    Know the missing word? Type it, or ask for a "hint".
+    Yes! But don't say it. 3 points.
+      A bowl of bubbles gave a swish.
+      She veered, for fear she'd fry the... small wet lodger.
+
+          _,_     It wakes the hair next to it.
+         (._.)    Uncle Ted considers seven across.
+        (_| |_) * *
+
+    It goes: f _ _ _
+      Ada takes aim at Uncle Ted's nose.
+
+      ZZAP!
+
+      Then she put out a finger, as if for a lark,
+      and there hopped from that innocent nose a small spark,
+      and the spark shot off sideways and went for the VICAR,
+      who said something unholy and started to flicker,
+      and the vicar, still blessing things, fell on the FISH,
+      who had always liked flying, and now got its wish,
+      and the fish, with a slap you could frame, hit the tray,
+      and the tea left its cups and went all the one way:
+          over Uncle Ted.
+
+      "Sorry," said Ada. "It's the socks."
+
+      1. VICAR, 3 points: local branch of the Church of England.
+      2. FISH, missed: small wet lodger.
+      Ada scores 3 out of 6.
+
+## How to play
+
+Run `tmp/main`, and answer its two questions with a name each. Then type one line at a time.
 
 | Type | To |
 |-|-|
-| Enter | take a step, and store another word |
+| Enter | take a step, which dodges another word |
 | the missing word | guess it |
-| `hint` | see its first letter, and a blank for each of the others |
-| `hint` again | see one more letter, up to the last but one |
+| `hint` | see one more letter of the word |
 | `help` | see the controls again |
-| `reach` or `r` | put out a finger, and let them all go |
+| `reach` or `r` | put out a finger, and let all the words out |
 | `quit` or `q` | leave with nothing said |
 
-Arrow keys neither recall nor edit a line. During the walk, a line with one in it is `help`, so it
-costs nothing, and you can type it again.
+Each dodged word adds a crackle, `*`, beside the socks. The lines tighten at the fifth step and
+again at the ninth. The disaster is of a new order at the fifth, the ninth and the seventeenth.
 
-The lines tighten at the fifth step and again at the ninth. The disaster is of a new order at the
-fifth, the ninth and the seventeenth. Each run takes a different route, unless you give it a seed:
+Each run meets the words in a different order. To get the same order again, give the same number
+after `--seed`.
 
-    printf 'Ada, she\nUncle Ted\n\n\nreach\n' | tmp/main --seed 3
+### Guesses and points
 
-A word that's in a name is left out of the walk, so Catherine never meets the cat. A name that only
-looks like a word doesn't count, such as "Cátia", or "cat" with a Cyrillic a.
+You have three tries at each step's word, until you get it or take another step. It's worth 3 points
+on the first try, 2 on the second and 1 on the third. Only the exact word is right, so a plural, an
+earlier step's word or a repeated mistake costs a try.
 
-## Guessing
+A hint uses no try, but the word is then worth 1 point. The first hint at each step shows the first
+letter, and a blank for each of the others. Each further hint fills in the next letter, and costs
+nothing more. The last letter always stays blank.
 
-Each step opens its word for three tries, until you get it or move on. It's worth 3 points on the
-first try, 2 on the second and 1 on the third. A hint uses no try, but the word is then worth 1.
+If any guess or hint counted, a score card follows the apology, as in the game above.
 
-If a hint doesn't get you there, ask again. Each fills in one more letter, and costs nothing more:
-
-    It goes: c _ _ _ _ _ _
-    It goes: c u _ _ _ _ _
-    It goes: c u s _ _ _ _
-
-The last letter always stays blank, since no word may be shown before the spark. Each step starts
-again from the first letter.
+### How a line is read
 
 A move goes by the line's first word, so `touch the chair` reaches out. Any other line is a guess,
-and only its last word counts, in any case and with any punctuation round it, as in
-`Is it the LAMP?`. Emoji and invisible characters count as punctuation, but for an emoji such as 1️⃣
-that's built on a digit or a letter. A line of only punctuation is `help`. Only the exact word is
-right: a plural, an earlier step's word or a repeated mistake costs a try.
+and only its last word counts, as in `Is it the LAMP?`. You can also spell a word out, as a hint
+does. Two or more single letters, as in `s o u p`, are one guess and never a move.
 
-You can also fill in a hint as it's shown. Two or more single letters, as in `s o u p`, are one
-guess at what they spell, and never a move.
+Capitals make no difference, and nor does punctuation or an emoji round a word. A line of only
+punctuation is taken as `help`.
 
-If any guess or hint counted, a card follows the apology:
+Arrow keys neither recall nor edit a line. During the walk, a line with one in it is taken as
+`help`, so it costs nothing, and you can type it again.
 
-    1. CHEESE, 3 points: elderly milk.
-    2. CHAIR, 1 point: apparatus for sitting.
-    3. DOOR, missed: optional part of the wall.
-    4. CLOCK, not tried: cupboard where the time is kept.
-    Sam scores 4 out of 12.
+### Names and pronouns
 
-## What's proved, and what's tested
+If you leave the names blank, you get Nigel and Aunt Maud.
 
-Proved, for every walk:
-- A step stores the word that it dodged after the earlier ones, and loses none. No word comes twice
-  running, or comes again before all the others in the walk have come once.
-- A step prints that word's couplet, then the picture, and nothing else but the invitation to guess
-  after the first step, or a reminder of the controls after a later one. The evasion is never empty,
-  and the picture's last row has one crackle for each word.
-- The finale comes once, when you reach out, and no step comes after it.
-- The finale has a couplet for each word that was dodged, in order. The first line ends on the word,
-  and the second is the one written for that word. The spark hits the first word, and each of the
-  others is hit by the one before.
-- Every line of the finale is printed once, and then the apology.
+The verse calls the wearer "they", unless the name begins with a title such as Mr or Aunt, or you
+give a pronoun. Put it after the last comma or in round brackets at the end, as in `Ada, she` or
+`Smith, Jo (she/her)`. The pronouns are he, she and they, and him, her and them will do too. Any
+other answer is all name, such as `Smith, Jo`, `Ted (retired)`, `Ada she` or `Ada, xe`.
+
+To give two forms of a pronoun, use a slash and not a comma. `Ada (she, her)` is read by its last
+comma, so the name would be "Ada (she".
+
+A word that's in a name is left out of the walk, so Catherine never meets the cat.
+
+## What is proved, and what is only tested
+
+The program is written in Stet, whose compiler can prove that a rule holds in every possible game. A
+test only tries some games. `stet prove` checks the proofs, and `stet test --scripts` runs the
+tests.
+
+### Proved
+
+These rules are proved for the walk:
+- Each step dodges one word, and prints that word's couplet and a picture. The picture has one
+  crackle beside the socks for each word so far.
+- No word comes twice running, or comes again before all the others in the walk have come once.
+- A word that the program has found in a name is never dodged. Finding it there is only tested.
+
+These are proved for the finale:
+- It comes once, when you reach out, and no step comes after it. All of it is printed, and then the
+  apology.
+- It has a couplet for every dodged word, in order. The spark hits the first word, and each word
+  hits the next.
 - A longer walk has a longer finale.
-- Guesses and hints never change the couplets, the crackles or the finale, which go by the steps
-  alone.
-- Each step opens its word afresh for three tries. The exact word earns 3, 2 or 1 points by the try,
-  or 1 after any number of hints. A wrong guess uses a try, and a hint doesn't. With no word open,
-  neither changes the score.
-- A hint shows the open word's own letters, in their places, and a blank for each of the rest. Each
-  step starts with none, and each hint adds one from the left, until only the last is blank. A later
-  hint at that step never shows fewer, whatever is typed in between.
-- Each step scores once at most. The card has a row for every step, in order, with its word and just
-  the points that the reply gave, and its total is their sum. It never comes before the finale, and
-  always follows it if there are any points.
-- A line of the walk with an escape character in it, as an arrow key sends, is `help`, which is
-  never a step, a guess, a hint or the spark. Reading the line, and passing on what it means, is
-  only tested.
-- A word that was found in either name is never withheld. Finding it there is only tested.
-- No input makes the program panic. That doesn't cover running out of memory.
 
-These rules share two gaps, which are only tested:
-- What you type. The proofs say what a step, a guess, a hint or reaching out does, but not that your
-  line is taken for the right one. Nor do they say that a guess or a hint counts exactly once, or
-  that the word that's judged is the one that you typed.
-- The wording of the walk, the finale and the card, and how the names and pronouns go into it. It's
-  proved that no new couplet appears after the 40th step, so the tests, which read that far, read
-  them all.
+These are proved for guesses and hints:
+- They never change the couplets, the crackles or the finale.
+- Each step gives you three tries, and scores once at most. The right word earns 3, 2 or 1 points by
+  the try, or 1 after a hint. A wrong guess uses a try, and a hint doesn't.
+- A hint shows the word's own letters in their places, and never the last one. Each hint adds a
+  letter until only the last is blank, and a later hint at that step never shows fewer.
+- The card gives every step the points that you were told, and its total is their sum. It never
+  comes before the finale, and always follows it if you have any points.
+- Asking for help is never a step, a guess, a hint or the spark. The part of the program that works
+  out what a line means takes any line with an arrow key in it as `help`.
 
-Also only tested:
-- No dodged word is printed before the spark, even inside a longer word. The tests read every
-  couplet, caption, reply and hint, and whole games. They read hints without their spaces too.
-- Every couplet scans up to its swerve, and its first line rhymes with its own word and no other in
-  the room, whichever the pronoun. The finale scans and rhymes for every pair of words, and as it's
-  printed.
-- The lines tighten and the evasions get more desperate at the right steps. Every evasion has words
-  in it, and none of them rhymes with the word that it dodges.
-- The hair in the picture rises at least every four steps until the 17th, and never falls. The
-  disasters come in order of size.
-- The verse suits "she" and "they" as well as "he". The test looks for a leftover "his" or the like,
-  and for a verb that ends in s in the same sentence as "they". Another looks for a plural before
-  "they" in a couplet, and allows the six that were kept. It knows those that end in s, and a short
-  list of others such as "all".
-- All that a game prints matches a plain model, for generated moves and for walks of up to 70 steps.
-  It does for every run of up to four right guesses, spelled ones, wrong ones, hints, helps and
-  arrow keys at a word, too, and for nine hints at every word. That covers what `help` shows, that
-  nothing but a hint adds a letter, "missed" and "not tried", the evasions on the card, and whether
-  a game with no points gets one.
-- Moves, guesses, pronouns and titles are understood in either case, and with punctuation round
-  them. The tests try every invisible character and every emoji picture as that punctuation, and a
-  sample of the emoji that are made of several. NOTES.md gives the limits for titles and quotes.
-- Every word can be guessed with spaces between its letters, and no such line is taken for a move.
-- A pronoun in either form is kept out of either name, and any other answer is left whole.
-- A seed repeats a route whoever is named, less any words in the names. Runs with no seed take
-  different ones.
+It's also proved that no input makes the program crash, unless it runs out of memory.
 
-The tests hear by the hand-made lists in test/words/. A word that isn't listed fails to scan, but a
-rhyme that isn't listed goes unheard in an evasion. A weak word such as "of" can't take the beat
-from a stressed neighbour. A few dozen words such as "up" and "like" may fall on or off the beat,
-and a line of nothing but strong words, such as "Knock, knock! Once more!", can be read either way.
+### Only tested
 
-Whether a clue is easy enough, or funny, was judged by reading it.
+The proofs leave two gaps, which the tests cover:
+- They say what a step, a guess or a hint does, but not that the line you typed is taken for the
+  right one. Nor do they say that it counts exactly once, or that the word which is judged is the
+  one you typed.
+- They say that the verse and the card are printed, but not that those are well worded, or that the
+  names and pronouns are put into them correctly.
 
-## Adding a word
+These rules are only tested too:
+- No dodged word is printed before the spark, even inside a longer word or spaced out in a hint.
+- Every couplet scans up to its swerve, and rhymes with its own word and no other in the room. What
+  is said in place of the word doesn't rhyme with it. The finale scans and rhymes in any order.
+- As the walk goes on, the lines tighten, the evasions get more desperate, the hair rises and the
+  disasters get worse.
+- The verse suits "she" and "they" as well as "he".
+- Names, pronouns and titles are read as this page and NOTES.md say.
+- A seed repeats a walk, and runs with no seed differ.
+- Everything else that a game prints, such as the help and the card's "missed" and "not tried", is
+  right. The tests compare whole games with saved ones, and with a second, simpler version of the
+  game.
 
-Add it to src/things.stet, and the compiler will ask for its three couplets and its part in the
-finale. The tests will then ask for its rhymes, and for the stress of each word that's new to them.
-List its common rhymes too, and not just those that you used.
+The tests read every couplet that can be printed, since it's proved that no new one appears after
+the 40th step. But they judge rhythm, rhyme and grammar by hand-made lists of words. So they can
+miss a rhyme that isn't listed, a line that can be stressed in two ways, or an unusual slip in
+grammar. Whether a clue is easy enough, or funny, was judged by reading it.
+
+## Changing the program
+
+SPEC.md is the owner's brief, and NOTES.md has the finer rules. The game's loop is in src/main.stet.
+
+To add a word, put it in src/things.stet. The compiler will then ask for its three couplets and its
+part in the finale. The tests will ask for its rhymes, and for the stress of each word that's new to
+them, which go in test/words/. List its common rhymes too, and not just those that you used.
+
+To keep a game as a test, save it in test/games/. The top of src/saved_games.tests shows how.

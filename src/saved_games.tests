@@ -77,3 +77,16 @@ test "a saved game waits for each line just where its file shows it" with scenar
     }
   })
 }
+
+const readme: [u8] = embed "../README.md"
+
+test "the game in README.md runs as it's shown" with scenarios {
+  (_, some(command)) = readme.utf8_lossy().cut_text("\n    printf '") else panic("no command")
+  (typed, some(after_pipe)) = command.cut_text("' | tmp/main ") else panic("it doesn't play")
+  (arguments, some(rest)) = after_pipe.cut_text("\n\nIt prints this:\n\n") else panic("no output")
+  shown = rest.cut_text("\n#").0.lines().map(line => "{line.trim_prefix("    ")}\n").join("") + "\n"
+  with_tool(() => {
+    expect run_command(arguments, input: typed.replace(`\n`, "\n"))
+      == CommandResult { exit_code: 0, stdout: shown }
+  })
+}
